@@ -9,12 +9,14 @@ pub type Timeline = List<Time>
 // One frame of each sensor, given by its position in that sensor's timeline.
 pub type FrameSet = List<Int>
 
-pub spec fn are_in_order(timelines: [Timeline]) -> Bool {
-  every times in timelines {
-    every j in 0..times.size {
-      every i in 0..j { times[i] < times[j] }
-    }
+pub spec fn is_in_order(times: [Time]) -> Bool {
+  every j in 0..times.size {
+    every i in 0..j { times[i] < times[j] }
   }
+}
+
+pub spec fn are_in_order(timelines: [Timeline]) -> Bool {
+  every times in timelines { is_in_order(times) }
 }
 
 // The set has a frame of every sensor, and no two of them are more than the tolerance apart.
@@ -31,7 +33,7 @@ pub spec fn is_before(a: [Int], b: [Int]) -> Bool {
   a.size == b.size and every s in 0..a.size { a[s] < b[s] }
 }
 
-spec fn is_at_or_before(a: [Int], b: [Int]) -> Bool {
+pub spec fn is_at_or_before(a: [Int], b: [Int]) -> Bool {
   a.size == b.size and every s in 0..a.size { a[s] <= b[s] }
 }
 

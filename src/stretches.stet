@@ -1,0 +1,147 @@
+// Joins matched sets into stretches that have no long gap.
+import ./matching { FrameSet, Span, Timeline, are_in_order, is_at_or_before, is_before, is_matched }
+
+pub data Limits { tolerance: Span, max_gap: Span }
+
+// The positions of a stretch's first and last sets, in the list of all sets.
+pub data Stretch { first: Int, last: Int }
+
+// No sensor waits longer than `max_gap` from its frame in `set` to its frame in `next`.
+pub spec fn is_in_time(timelines: [Timeline], set: [Int], next: [Int], max_gap: Int) -> Bool {
+  every s in 0..timelines.size { timelines[s][next[s]] - timelines[s][set[s]] <= max_gap }
+}
+
+pub spec fn can_follow(timelines: [Timeline], set: [Int], next: [Int], limits: Limits) -> Bool {
+  is_matched(timelines, next, limits.tolerance)
+    and is_before(set, next)
+    and is_in_time(timelines, set, next, limits.max_gap)
+}
+
+// Returns the position of the first frame that's more than `max_gap` after the one at `from`, or
+// the timeline's size if there is none.
+pub fn first_too_late(times: Timeline, from: Int, max_gap: Span) -> Int {
+  require 0 <= from < times.size
+  claim 0 <= result <= times.size
+  claim if matching.is_in_order(times) {
+    every i in 0..times.size { (i < result) == (times[i] - times[from] <= max_gap) }
+  }
+
+  times.partition_point(time => time - times[from] <= max_gap)
+}
+
+// Returns the latest set that can follow `set`, and isn't after `bound`.
+fn next_set(timelines: [Timeline], set: FrameSet, bound: FrameSet, limits: Limits) -> FrameSet? {
+  proved require timelines.size > 0 and are_in_order(timelines)
+  proved require is_matched(timelines, set, limits.tolerance)
+  proved require is_matched(timelines, bound, limits.tolerance) and is_before(set, bound)
+  claim if result is some(next) {
+    can_follow(timelines, set, next, limits) and is_at_or_before(next, bound)
+  }
+
+  claim every other: FrameSet {
+    if can_follow(timelines, set, other, limits) { result is not none }
+  }
+
+  before = List.filled_by(
+    timelines.size,
+    s => min(bound[s] + 1, first_too_late(timelines[s], set[s], limits.max_gap)),
+  )
+  next = matching.latest_set(timelines, set, before, limits.tolerance)
+
+  // The bound hides nothing: if any set can follow, so can one that's within the bound.
+  prove every other: FrameSet {
+    if can_follow(timelines, set, other, limits) { next is not none }
+  } by {
+    spec within = range_list(0, other.size).map(s => min(other[s], bound[s]))
+    prove is_matched(timelines, within, limits.tolerance)
+    prove is_before(set, within) and is_before(within, before)
+  }
+
+  next
+}
+
+// Returns the sets, earliest first.
+//
+// Where a sensor has several frames within the tolerance, the wrong choice can open a gap that the
+// recording doesn't have. So the latest sets only serve as bounds, and a set takes earlier frames
+// where that lets it follow the one before. Staying within the bounds means that no set is lost.
+pub fn choose_sets(timelines: [Timeline], limits: Limits) -> List<FrameSet> {
+  proved require timelines.size > 0 and are_in_order(timelines)
+  claim every set in result { is_matched(timelines, set, limits.tolerance) }
+  claim every j in 0..result.size {
+    every i in 0..j { is_before(result[i], result[j]) }
+  }
+
+  claim every i in 1..result.size {
+    follows_if_any_can(timelines, result[i - 1], result[i], limits)
+  }
+
+  bounds = matching.latest_sets(timelines, limits.tolerance)
+  var sets = List<FrameSet>()
+  for at, bound in bounds {
+    invariant sets.size == at
+    invariant every i in 0..at {
+      is_matched(timelines, sets[i], limits.tolerance) and is_at_or_before(sets[i], bounds[i])
+    }
+
+    invariant every j in 0..at {
+      every i in 0..j { is_before(sets[i], sets[j]) }
+    }
+
+    invariant every i in 1..at { follows_if_any_can(timelines, sets[i - 1], sets[i], limits) }
+
+    next = if sets.last() is some(last) { next_set(timelines, last, bound, limits) } else { none }
+    sets.push(next else bound)
+  }
+
+  sets
+}
+
+spec fn follows_if_any_can(timelines: [Timeline], set: [Int], next: [Int], limits: Limits) -> Bool {
+  every other: FrameSet {
+    if can_follow(timelines, set, other, limits) {
+      is_in_time(timelines, set, next, limits.max_gap)
+    }
+  }
+}
+
+// Divides the sets into stretches, at each gap that's too long and nowhere else.
+pub fn split(timelines: [Timeline], sets: [FrameSet], limits: Limits) -> List<Stretch> {
+  proved require every set in sets { is_matched(timelines, set, limits.tolerance) }
+  claim covers(result, sets.size)
+  claim every stretch in result {
+    every i in stretch.first..stretch.last {
+      is_in_time(timelines, sets[i], sets[i + 1], limits.max_gap)
+    }
+  }
+
+  claim every stretch in result {
+    if stretch.last + 1 < sets.size {
+      not is_in_time(timelines, sets[stretch.last], sets[stretch.last + 1], limits.max_gap)
+    }
+  }
+
+  var stretches = List<Stretch>(), first = 0
+  for last, set in sets {
+    invariant first <= last and covers(stretches, first) and (last < sets.size or first == last)
+    invariant every i in first..last { is_in_time(timelines, sets[i], sets[i + 1], limits.max_gap) }
+
+    goes_on = sets.get(last + 1) is some(next)
+      and every s, times in timelines { times[next[s]] - times[set[s]] <= limits.max_gap }
+    if not goes_on {
+      stretches.push(Stretch { first, last })
+      first = last + 1
+    }
+  }
+
+  stretches
+}
+
+// Each of `count` sets is in exactly one of the stretches, which are in order.
+pub spec fn covers(stretches: [Stretch], count: Int) -> Bool {
+  if stretches.size == 0 { return count == 0 }
+  stretches[0].first == 0
+    and stretches[stretches.size - 1].last == count - 1
+    and (every stretch in stretches { 0 <= stretch.first <= stretch.last < count })
+    and every i in 1..stretches.size { stretches[i].first == stretches[i - 1].last + 1 }
+}
