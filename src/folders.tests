@@ -1,0 +1,50 @@
+import file_details
+import system { FakeDisk }
+
+with Fs, Disk, FileInfo, FileControl = FakeDisk.new()
+
+fn listed() -> Listing { list(io.Folder.open_to_read("cam"), none) }
+
+test "names without a time are counted and left alone" {
+  for name in ["9.jpg", "10.jpg", "calib.txt", "11.jpg.part"] { Fs.files["cam/{name}"] = [1] }
+  listing = listed()
+  expect listing.captures.map(capture => capture.time).sorted() == [9, 10]
+  expect listing.ignored == 2
+}
+
+test "one different byte, anywhere, tells frames apart" {
+  size = each(2, sample_bytes, sample_bytes + 1, 200_000)
+  frame = List.filled(size, u8(7))
+  var changed = copy frame
+  changed[each(0, size / 2, size - 1)] = 8
+  Fs.files["cam/1"] = frame
+  Fs.files["cam/2"] = frame
+  Fs.files["cam/3"] = changed
+
+  [first, second, third] = listed().captures.map(capture => capture.contents) else panic("3 files")
+  expect first?.size == size and third?.size == size
+  expect first == second
+  expect second != third
+}
+
+test "a folder, a link, a pipe or a forbidden file is unreadable" {
+  for name in ["1", "2/inner", "5"] { Fs.files["cam/{name}"] = [1] }
+  file_details.make_symlink("1", "cam/3")
+  file_details.make_pipe("cam/4", 0o600)
+  file_details.chmod("cam/5", 0)
+
+  listing = listed()
+  expect listing.captures.map(capture => capture.contents is none)
+    == [false, true, true, true, true]
+  expect listing.errors.map(error => error.reason) == [:is_folder, :link, :not_file, :denied]
+}
+
+test "a failing disk never makes identical frames look different" {
+  for name in ["1", "2", "3"] { Fs.files["cam/{name}"] = List.filled(10_000, u8(7)) }
+  simulate(() => {
+    listing = listed() catch _ { return }
+    found = listing.captures.filter_map(capture => capture.contents)
+    expect found.all(fingerprint => fingerprint == found[0])
+    expect found.size + listing.errors.size == 3
+  })
+}
