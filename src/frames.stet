@@ -17,7 +17,8 @@ pub type RunLength = Int where it >= 2, "has to be at least 2"
 pub data Standards { min_bytes: Size, frozen_run: RunLength }
 
 // One sensor's files. Both lists are in order of time.
-pub data Sifted { sound: List<Frame>, rejects: List<Reject> }
+pub type Sifted { pub readonly sound: List<Frame>, pub readonly rejects: List<Reject> }
+  claim are_in_order(@sound)
 
 pub spec fn are_in_order(frames: [Frame]) -> Bool {
   every j in 0..frames.size {
@@ -38,7 +39,6 @@ spec fn is_from(frame: Frame, capture: Capture) -> Bool {
 // Runs are looked for among the files that have no other flaw, so that a short file in the middle
 // of a freeze doesn't hide it.
 pub fn sift(take captures: List<Capture>, standards: Standards) -> Sifted {
-  claim are_in_order(result.sound)
   claim every frame in result.sound { frame.contents.size >= standards.min_bytes }
   claim every frame in result.sound { (old captures).any(capture => is_from(frame, capture)) }
   claim result.sound.size + result.rejects.size == old captures.size

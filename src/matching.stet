@@ -97,12 +97,24 @@ pub fn latest_set(
   }
 }
 
+// A list of sets for claims to range over. Unlike a list in code, it has no largest size.
+pub spec data AnySets { sets: List<FrameSet> }
+
+// Every set is matched, and each is before all that come later in the list.
+pub spec fn is_matching(timelines: [Timeline], sets: [FrameSet], tolerance: Int) -> Bool {
+  (every set in sets { is_matched(timelines, set, tolerance) }) and every j in 0..sets.size {
+    every i in 0..j { is_before(sets[i], sets[j]) }
+  }
+}
+
 // Returns as many sets as the frames can make, in order, with each one as late as it can be.
 pub fn latest_sets(timelines: [Timeline], tolerance: Span) -> List<FrameSet> {
   require timelines.size > 0
-  claim every set in result { is_matched(timelines, set, tolerance) }
-  claim every j in 0..result.size {
-    every i in 0..j { is_before(result[i], result[j]) }
+  claim is_matching(timelines, result, tolerance)
+  claim every other: AnySets {
+    if are_in_order(timelines) and is_matching(timelines, other.sets, tolerance) {
+      other.sets.size <= result.size
+    }
   }
 
   start = List.filled(timelines.size, -1)
@@ -116,6 +128,15 @@ pub fn latest_sets(timelines: [Timeline], tolerance: Span) -> List<FrameSet> {
 
     invariant every j in 0..sets.size {
       every i in 0..j { is_before(sets[j], sets[i]) }
+    }
+
+    // Any other matching that's longer has a set left for this one to find.
+    invariant every other: AnySets {
+      if are_in_order(timelines)
+          and is_matching(timelines, other.sets, tolerance)
+          and other.sets.size > sets.size {
+        is_before(other.sets[other.sets.size - 1 - sets.size], before)
+      }
     }
 
     before = set

@@ -1,5 +1,7 @@
 // Joins matched sets into stretches that have no long gap.
-import ./matching { FrameSet, Span, Timeline, are_in_order, is_at_or_before, is_before, is_matched }
+import ./matching {
+  FrameSet, Span, Timeline, are_in_order, is_at_or_before, is_before, is_matched, is_matching,
+}
 
 pub data Limits { tolerance: Span, max_gap: Span }
 
@@ -67,13 +69,19 @@ fn next_set(timelines: [Timeline], set: FrameSet, bound: FrameSet, limits: Limit
 // where that lets it follow the one before. Staying within the bounds means that no set is lost.
 pub fn choose_sets(timelines: [Timeline], limits: Limits) -> List<FrameSet> {
   proved require timelines.size > 0 and are_in_order(timelines)
-  claim every set in result { is_matched(timelines, set, limits.tolerance) }
-  claim every j in 0..result.size {
-    every i in 0..j { is_before(result[i], result[j]) }
+  claim is_matching(timelines, result, limits.tolerance)
+  claim every other: matching.AnySets {
+    if is_matching(timelines, other.sets, limits.tolerance) { other.sets.size <= result.size }
   }
 
   claim every i in 1..result.size {
     follows_if_any_can(timelines, result[i - 1], result[i], limits)
+  }
+
+  claim every other: FrameSet {
+    if result.size > 0 {
+      not can_follow(timelines, result[result.size - 1], other, limits)
+    }
   }
 
   bounds = matching.latest_sets(timelines, limits.tolerance)
@@ -92,6 +100,14 @@ pub fn choose_sets(timelines: [Timeline], limits: Limits) -> List<FrameSet> {
 
     next = if sets.last() is some(last) { next_set(timelines, last, bound, limits) } else { none }
     sets.push(next else bound)
+  }
+
+  // A set after the last would make a longer matching than the longest.
+  prove every other: FrameSet {
+    if sets.size > 0 and can_follow(timelines, sets[sets.size - 1], other, limits) { false }
+  } by {
+    spec longer = matching.AnySets { sets: sets + [other] }
+    prove is_matching(timelines, longer.sets, limits.tolerance)
   }
 
   sets
