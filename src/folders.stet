@@ -1,4 +1,4 @@
-// Reads a sensor's folder. This is the only module that touches files.
+// Lists a sensor's folder, and reads enough of each file to tell which are identical.
 import cores
 import io
 import sha256 { Sha256 }

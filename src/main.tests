@@ -1,0 +1,96 @@
+// These tests run the real main on a simulated machine.
+import server/scenarios { CommandResult, run_command, write_file }
+
+const usual = "cam lidar --unit ms --tolerance 10ms --max-gap 150ms"
+
+// Runs a test's commands beside two sensors that agree at 0, 100 and 200.
+fn with_drive(scene: fn()) {
+  scenarios.run(main, autostart: false, () => {
+    for time in [0, 100, 200] {
+      write_file("cam/{time}.jpg", "picture {time}")
+      write_file("lidar/{time + 10}.bin", "scan {time}")
+    }
+
+    scene()
+  })
+}
+
+// Returns the report's last line.
+fn total(arguments: Str) -> Text { run_command(arguments).stdout.lines().last() else "" }
+
+test "a drive with one stretch" with scenarios {
+  with_drive(() => {
+    write_file("cam/calib.txt", "")
+    write_file("cam/300.jpg", "")
+    write_file("lidar/310.bin", "scan 300")
+    expect run_command(usual) == CommandResult {
+      stdout: """
+        sensor  files  matched  unmatched  short  frozen  duplicate  unreadable  ignored
+        cam         5        3          0      1       0          0           0        1
+        lidar       4        3          1      0       0          0           0        0
+
+        start  end  length  sets  ended by  why
+            0  210   0.21s     3  cam       short at 300.jpg (also silent: lidar)
+
+        1 stretch, 0.21s in all
+
+        """,
+    }
+  })
+}
+
+test "limits are exact, in any unit" with scenarios {
+  with_drive(() => {
+    expect total("{usual} --max-gap 100ms") == "1 stretch, 0.21s in all"
+    expect total("{usual} --max-gap 99.999999ms") == "3 stretches, 0.03s in all"
+    expect total("cam lidar --unit ns --tolerance 10ns --max-gap 100ns")
+      == "1 stretch, 0.00000021s in all"
+    expect total("cam lidar --unit us --tolerance 10us --max-gap 99us")
+      == "3 stretches, 0.00003s in all"
+    expect total("cam lidar --unit s --tolerance 10s --max-gap 1m40s") == "1 stretch, 210s in all"
+  })
+}
+
+test "what counts as short or frozen can be set" with scenarios {
+  with_drive(() => {
+    expect total("{usual} --min-bytes 6") == "1 stretch, 0.21s in all"
+    expect total("{usual} --min-bytes 7") == "1 stretch, 0.11s in all"
+    write_file("cam/100.jpg", "picture 0")
+    expect total(usual) == "1 stretch, 0.01s in all"
+    expect total("{usual} --frozen-run 3") == "1 stretch, 0.21s in all"
+  })
+}
+
+test "a drive with no stretch exits with 1" with scenarios {
+  with_drive(() => {
+    outcome = run_command("{usual} --tolerance 9.999999ms")
+    expect outcome.exit_code == 1 and outcome.stdout.ends_with("\nno usable stretches\n")
+  })
+}
+
+test "an unreadable file is reported, and the survey goes on" with scenarios {
+  with_drive(() => {
+    write_file("cam/300.jpg/inner", "")
+    outcome = run_command(usual)
+    expect outcome.exit_code == 3 and outcome.stdout.contains("unreadable at 300.jpg")
+    expect outcome.stderr
+      == "stretches: couldn't read 1 file, starting with \"cam/300.jpg\": it's a folder\n"
+  })
+}
+
+fn refusal(message: Str) -> CommandResult {
+  CommandResult { exit_code: 2, stderr: "stretches: {message}\n" }
+}
+
+test "mistakes exit with 2, and print no survey" with scenarios {
+  with_drive(() => {
+    expect run_command("{usual} radar") == refusal(`"radar": no such file or folder`)
+    expect run_command("{usual} ./cam") == refusal("cam and ./cam are the same folder (see --help)")
+    expect run_command("{usual} --max-gap=-1s")
+      == refusal("--max-gap: can't be negative (see --help)")
+    expect run_command("{usual} --frozen-run 1")
+      == refusal("--frozen-run: has to be at least 2 (see --help)")
+    expect run_command("cam --tolerance 1s --max-gap 1s")
+      == refusal("--unit is needed (see --help)")
+  })
+}
