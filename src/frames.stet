@@ -13,7 +13,7 @@ pub data Capture { name: Text, time: Time, contents: Fingerprint? }
 pub data Frame { name: Text, time: Time, contents: Fingerprint }
 pub data Reject { name: Text, time: Time, flaw: Flaw }
 
-pub type RunLength = Int where it >= 2, "has to be at least 2"
+pub type RunLength = Int where it >= 2
 pub data Standards { min_bytes: Size, frozen_run: RunLength }
 
 // One sensor's files. Both lists are in order of time.

@@ -4,7 +4,7 @@ import io
 import system
 import ./folders
 import ./frames
-import ./options { Options }
+import ./options { Options, SensorOptions }
 import ./report
 import ./survey { Sensor }
 
@@ -16,17 +16,19 @@ table Exit             | code: u8 {
 }
 
 fn run(given: Options) -> Exit {
+  wanted = given.sensors()
   var sensors = List<Sensor>(), has_unreadable = false
   for at, folder in open_folders(given.folders) {
-    listing = folders.list(folder, none)
+    SensorOptions { name, extension, standards } = wanted[at]
+    listing = folders.list(folder, extension)
     if listing.errors.first() is some(first) {
       has_unreadable = true
       count = system.unquoted_line(listing.errors.size.with_noun("file", "files"))
       Log.line("stretches: couldn't read {count}, starting with {first}")
     }
 
-    files = frames.sift(listing.captures, given.standards())
-    sensors.push(Sensor { name: given.folders[at].text(), files, ignored: listing.ignored })
+    files = frames.sift(listing.captures, standards)
+    sensors.push(Sensor { name, files, ignored: listing.ignored })
   }
 
   found = survey.of(sensors, given.limits())

@@ -61,6 +61,24 @@ test "what counts as short or frozen can be set" with scenarios {
   })
 }
 
+test "a sensor's own value overrides the general one, in either order" with scenarios {
+  with_drive(() => {
+    expect total("{usual} --min-bytes 10 --min-bytes lidar=1") == "1 stretch, 0.11s in all"
+    expect total("{usual} --min-bytes lidar/=1 --min-bytes 10") == "1 stretch, 0.11s in all"
+    write_file("lidar/110.bin", "scan 0")
+    expect total("{usual} --frozen-run cam=3") == "1 stretch, 0.01s in all"
+    expect total("{usual} --frozen-run lidar=3") == "1 stretch, 0.21s in all"
+  })
+}
+
+test "an extension tells frames from their sidecars" with scenarios {
+  with_drive(() => {
+    for time in [0, 100, 200] { write_file("cam/{time}.json", "exposure {time}") }
+    expect total(usual) == "no usable stretches"
+    expect total("{usual} --extension cam={each("jpg", ".jpg")}") == "1 stretch, 0.21s in all"
+  })
+}
+
 test "a drive with no stretch exits with 1" with scenarios {
   with_drive(() => {
     outcome = run_command("{usual} --tolerance 9.999999ms")
@@ -89,7 +107,13 @@ test "mistakes exit with 2, and print no survey" with scenarios {
     expect run_command("{usual} --max-gap=-1s")
       == refusal("--max-gap: can't be negative (see --help)")
     expect run_command("{usual} --frozen-run 1")
-      == refusal("--frozen-run: has to be at least 2 (see --help)")
+      == refusal("--frozen-run has to be a whole number from 2 up (see --help)")
+    expect run_command("{usual} --min-bytes radar=1")
+      == refusal("--min-bytes: radar isn't one of the folders (see --help)")
+    expect run_command("{usual} --min-bytes cam=-1")
+      == refusal("--min-bytes has to be a whole number (see --help)")
+    expect run_command("{usual} --extension 5.png")
+      == refusal("--extension has to be an extension, such as jpg (see --help)")
     expect run_command("cam --tolerance 1s --max-gap 1s")
       == refusal("--unit is needed (see --help)")
   })

@@ -9,14 +9,16 @@ type Folders = List<cli.File> where it.size > 0
 type Length = NanoDuration where it.ns >= 0, "can't be negative"
 
 // Lists the periods when every sensor left a sound frame close enough in time. Each FOLDER is one
-// sensor's, and holds a file for each frame, named by its capture time.
+// sensor's, and holds a file for each frame, named by its capture time. An option that can be
+// repeated also takes a value for one sensor, as in --min-bytes lidar=4096.
 pub data Options {
   folders: Folders,
-  unit: Unit,                 // the unit of the times in the names
-  tolerance: Length,          // the most that a set of frames may span, such as 20ms
-  max_gap: Length,            // the longest that a sensor may go without a matched frame
-  min_bytes: Size = 1,        // a smaller file is short
-  frozen_run: RunLength = 2,  // this many identical frames in a row are frozen
+  unit: Unit,              // the unit of the times in the names
+  tolerance: Length,       // the most that a set of frames may span, such as 20ms
+  max_gap: Length,         // the longest that a sensor may go without a matched frame
+  min_bytes: List<Text>,   // a smaller file is short (1 by default)
+  frozen_run: List<Text>,  // this many identical frames in a row are frozen (2 by default)
+  extension: List<Text>,   // only files with this extension are frames
 }
 
 pub Options is cli.Cli {
@@ -30,6 +32,70 @@ pub fn Options.limits(self) -> Limits {
   Limits { tolerance: @unit.limit(@tolerance.ns), max_gap: @unit.limit(@max_gap.ns) }
 }
 
-pub fn Options.standards(self) -> Standards {
-  Standards { min_bytes: @min_bytes, frozen_run: @frozen_run }
+// How one sensor's folder is read.
+pub data SensorOptions { name: Text, extension: Text?, standards: Standards }
+
+// Returns the options of each folder. Fails with a `cli.Error` if any is invalid.
+pub fn Options.sensors(self) -> List<SensorOptions> {
+  names = @folders.map(folder => sensor_name(folder.text()))
+  min_bytes = per_sensor<Size>(
+    "--min-bytes",
+    @min_bytes,
+    names,
+    "a whole number",
+    value => Size.of(try value.parse_digits(10)),
+  )
+  frozen_runs = per_sensor<RunLength>(
+    "--frozen-run",
+    @frozen_run,
+    names,
+    "a whole number from 2 up",
+    value => RunLength.of(try value.parse_digits(10)),
+  )
+  extensions =
+    per_sensor<Text>("--extension", @extension, names, "an extension, such as jpg", parse_extension)
+
+  List.filled_by(names.size, at => SensorOptions {
+    name: names[at],
+    extension: extensions[at],
+    standards: Standards { min_bytes: min_bytes[at] else 1, frozen_run: frozen_runs[at] else 2 },
+  })
+}
+
+// A shell adds a slash when it completes a folder's name.
+fn sensor_name(folder: Str) -> Text {
+  trimmed = folder.trim_end_chars("/")
+  if trimmed.is_empty() { folder } else { trimmed }
+}
+
+// It has to begin with a letter, or it could be the fraction of a time.
+fn parse_extension(value: Str) -> Text? {
+  extension = value.trim_prefix(".")
+  if extension.get(0) is some(first) and first.is_letter() { extension } else { none }
+}
+
+// Returns each sensor's value of an option whose uses are VALUE, for all sensors, or FOLDER=VALUE,
+// which overrides that for one.
+fn per_sensor<T: Copy + Owned>(
+  option: Literal,
+  values: [Text],
+  names: [Text],
+  expected: Literal,
+  parse: fn(Str) -> T?,
+) -> List<T?> {
+  var general: T? = none, specific = List<T?>.filled(names.size, none)
+  for given in values {
+    (before, after) = given.cut_last('=')
+    value =
+      parse(after else before) else fail cli.invalid("stretches", "{option} has to be {expected}")
+    if after is none {
+      general = value
+    } else {
+      sensor = names.find(sensor_name(before))
+        else fail cli.invalid("stretches", "{option}: {before} isn't one of the folders")
+      specific[sensor] = value
+    }
+  }
+
+  specific.map(value => value else general)
 }
