@@ -4,6 +4,7 @@ import io
 import system
 import ./folders
 import ./frames
+import ./json_report
 import ./options { Options, SensorOptions }
 import ./report
 import ./survey { Sensor }
@@ -32,7 +33,13 @@ fn run(given: Options) -> Exit {
   }
 
   found = survey.of(sensors, given.limits())
-  io.with_stdout(add => add(report.text(found, given.unit)))
+  output = if given.json {
+    json_report.text(found, given.unit)
+  } else {
+    report.text(found, given.unit)
+  }
+
+  io.with_stdout(add => add(output))
   if has_unreadable {
     :had_unreadable_files
   } else if found.stretches.is_empty() {

@@ -1,4 +1,5 @@
 // These tests run the real main on a simulated machine.
+import json
 import server/scenarios { CommandResult, run_command, write_file }
 
 const usual = "cam lidar --unit ms --tolerance 10ms --max-gap 150ms"
@@ -116,5 +117,72 @@ test "mistakes exit with 2, and print no survey" with scenarios {
       == refusal("--extension has to be an extension, such as jpg (see --help)")
     expect run_command("cam --tolerance 1s --max-gap 1s")
       == refusal("--unit is needed (see --help)")
+  })
+}
+
+test "JSON has every set and every rejected file" with scenarios {
+  with_drive(() => {
+    write_file("cam/100.jpg", "")
+    expected = [
+      `{"unit":"ms","sensors":[`,
+      `{"name":"cam","sound":2,"ignored":0,"rejected":[{"file":"100.jpg","flaw":"short"}]},`,
+      `{"name":"lidar","sound":3,"ignored":0,"rejected":[]}],"stretches":[`,
+      `{"start":"0","end":"10",`,
+      `"ended_by":{"sensor":"cam","cause":"short","file":"100.jpg","also_silent":[]},`,
+      `"sets":[["0.jpg","10.bin"]]},`,
+      `{"start":"200","end":"210",`,
+      `"ended_by":{"sensor":"cam","cause":"stopped","also_silent":["lidar"]},`,
+      `"sets":[["200.jpg","210.bin"]]}]}`,
+    ]
+    expect run_command("{usual} --json") == CommandResult { stdout: "{expected.join("")}\n" }
+  })
+}
+
+// What a sensor does at one tick of its clock. Ticks are 100 apart.
+type Tick = on_time | late | skipped | cut_short | repeated
+type Ticks = List<(Tick, Tick)> where it.size <= 12
+
+// Writes a sensor's files, and returns the name of each tick's sound frame.
+fn record(folder: Str, ticks: [Tick]) -> List<Text?> {
+  write_file("{folder}/calib.txt", "")
+  var sound = List<Text?>(), last_whole: Int? = none, picture = ""
+  for at, tick in ticks {
+    name = "{at * 100 + if tick == :late { 11 } else { 0 }}.bin"
+    sound.push(none)
+    if tick == :skipped { continue }
+    if tick == :cut_short {
+      write_file("{folder}/{name}", "")
+      continue
+    }
+
+    if tick == :repeated and last_whole is some(original) {
+      sound[original] = none
+    } else {
+      picture = "picture {at}"
+      sound[at] = name
+    }
+
+    write_file("{folder}/{name}", picture)
+    last_whole = at
+  }
+
+  sound
+}
+
+// A stretch is a run of ticks at which both sensors have sound frames of the same name.
+test "the command agrees with a plain model" (ticks: Ticks) with scenarios {
+  scenarios.run(main, autostart: false, () => {
+    cam = record("cam", ticks.map(pair => pair.0))
+    lidar = record("lidar", ticks.map(pair => pair.1))
+    agreed = List.filled_by(ticks.size, at => if cam[at] == lidar[at] { cam[at] } else { none })
+    expected = agreed
+      .split_where(name => name is none)
+      .filter(names => not names.is_empty())
+      .map(names => names.filter_map(name => name).map(name => List.filled(2, name)))
+
+    outcome = run_command("{usual} --json")
+    found = json.decode<json_report.Report>(outcome.stdout)
+    expect found.stretches.map(stretch => stretch.sets) == expected
+    expect outcome.exit_code == if expected.is_empty() { 1 } else { 0 }
   })
 }

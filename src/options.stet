@@ -19,6 +19,7 @@ pub data Options {
   min_bytes: List<Text>,   // a smaller file is short (1 by default)
   frozen_run: List<Text>,  // this many identical frames in a row are frozen (2 by default)
   extension: List<Text>,   // only files with this extension are frames
+  json: Bool,              // print JSON, with the files of every set and every rejected file
 }
 
 pub Options is cli.Cli {
