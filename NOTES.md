@@ -18,3 +18,23 @@
 5. A frame's time is exactly the whole number in its name, whatever the file's dates are.
 6. No usable driving is hidden: a stretch ends only when no set could follow it in time.
 7. The survey changes nothing in the folders.
+
+## Other rules
+- A span or a gap that's exactly at its limit is allowed.
+- A stretch runs from its earliest frame to its latest, and may have just one set. With a wide
+  tolerance two stretches can overlap, and the total counts that time once.
+- Of several frames within the tolerance, a set takes the latest that keeps its stretch going and
+  costs no later set. That needn't be the nearest.
+- Identical means byte for byte. A short, duplicate or unreadable file doesn't interrupt a run.
+- A file has one flaw: the first of unreadable, short, duplicate and frozen that applies.
+- A file whose size or date changes while it's read in full counts as unreadable.
+- An extension begins with a letter, so `12.5.png` is ignored, and isn't taken for 12. So is a
+  number above 2^63 - 1. `--extension` may have dots in it, as `pcd.bin` does.
+- Subfolders aren't searched, and one folder can't be given twice, under any names.
+- A sensor is called by its folder, as that was typed, without a slash at the end.
+- The blame for a stretch's end looks at the allowed gap after its last set, and goes to:
+  1. the first sensor to begin a silence that's longer than that gap, or never ends; or else
+  2. the first to lose a frame (a rejected file, or a wait of over 1.5 times its median), if the
+     sensors that lost none still agreed; or else
+  3. a sensor without which the others agreed, as out of step. If there are several, or none, it's
+     the one whose wait strayed furthest from its median.
