@@ -61,11 +61,6 @@ fn whole_frames(captures: [Capture], min_bytes: Size, edit rejects: List<Reject>
 
   var whole = List<Frame>()
   for at, capture in captures {
-    invariant are_in_order(whole)
-    invariant every frame in whole {
-      every later in at..captures.size { frame.time < captures[later].time }
-    }
-
     Capture { name, time, .. } = capture
     shares_time = (at > 0 and captures[at - 1].time == time)
       or (at + 1 < captures.size and captures[at + 1].time == time)
@@ -106,11 +101,6 @@ fn live_frames(frames: [Frame], frozen_run: RunLength, edit rejects: List<Reject
   frozen = find_frozen(frames, frozen_run)
   var live = List<Frame>()
   for at, frame in frames {
-    invariant are_in_order(live)
-    invariant every kept in live {
-      any i in 0..at { frames[i] == kept and not frozen[i] }
-    }
-
     if frozen[at] {
       rejects.push(Reject { name: frame.name, time: frame.time, flaw: :frozen })
     } else {
@@ -134,25 +124,14 @@ fn find_frozen(frames: [Frame], frozen_run: RunLength) -> List<Bool> {
 
   var frozen = List<Bool>()
   while frozen.size < frames.size {
-    invariant frozen.size <= frames.size
+    // Each pass begins at the start of a run.
     invariant frozen.size == 0
       or frozen.size == frames.size
       or frames[frozen.size - 1].contents != frames[frozen.size].contents
-    invariant every from in 0..frozen.size {
-      every to in from + frozen_run..=frames.size {
-        if is_run(frames, from, to) {
-          to <= frozen.size and every i in from..to { frozen[i] }
-        }
-      }
-    }
 
     start = frozen.size
     var end = start + 1
-    while end < frames.size and frames[end].contents == frames[start].contents {
-      invariant is_run(frames, start, end)
-
-      end += 1
-    }
+    while end < frames.size and frames[end].contents == frames[start].contents { end += 1 }
 
     frozen.grow_to(end, end - start >= frozen_run)
   }

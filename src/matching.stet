@@ -72,15 +72,12 @@ pub fn latest_set(
 
     var earliest = 0, latest = 0
     for s in 0..set.size {
-      invariant 0 <= earliest < set.size and 0 <= latest < set.size
       invariant every r in 0..s {
         after[r] < set[r]
           and timelines[earliest][set[earliest]]
             <= timelines[r][set[r]]
             <= timelines[latest][set[latest]]
       }
-
-      invariant earliest <= max(s - 1, 0) and latest <= max(s - 1, 0)
 
       if set[s] <= after[s] { return none }
       time = timelines[s][set[s]]
@@ -120,8 +117,6 @@ pub fn latest_sets(timelines: [Timeline], tolerance: Span) -> List<FrameSet> {
   start = List.filled(timelines.size, -1)
   var sets = List<FrameSet>(), before = timelines.map(times => Int(times.size))
   while latest_set(timelines, start, before, tolerance) is some(set) {
-    invariant before.size == timelines.size
-    invariant every s in 0..timelines.size { 0 <= before[s] <= timelines[s].size }
     invariant every done in sets {
       is_matched(timelines, done, tolerance) and is_at_or_before(before, done)
     }

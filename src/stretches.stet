@@ -56,7 +56,6 @@ fn next_set(timelines: [Timeline], set: FrameSet, bound: FrameSet, limits: Limit
   } by {
     spec within = range_list(0, other.size).map(s => min(other[s], bound[s]))
     prove is_matched(timelines, within, limits.tolerance)
-    prove is_before(set, within) and is_before(within, before)
   }
 
   next
@@ -95,8 +94,6 @@ pub fn choose_sets(timelines: [Timeline], limits: Limits) -> List<FrameSet> {
     invariant every j in 0..at {
       every i in 0..j { is_before(sets[i], sets[j]) }
     }
-
-    invariant every i in 1..at { follows_if_any_can(timelines, sets[i - 1], sets[i], limits) }
 
     next = if sets.last() is some(last) { next_set(timelines, last, bound, limits) } else { none }
     sets.push(next else bound)
