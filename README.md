@@ -58,7 +58,7 @@ And of the steps before that:
 
 ## What's only tested, or checked as it runs
 - Tested: which names are frames, that good frames aren't rejected, fingerprinting the files (by
-  SHA-256), the options, handing each step's results to the next, and both reports.
+  SHA-256), the options and units, handing each step's results to the next, and both reports.
 - Tested: which sensor is blamed. `out of step` is a best guess, most of all with two sensors.
 - Checked as it runs: the program can only read, and only in the folders that it's given.
 

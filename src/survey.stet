@@ -80,7 +80,14 @@ pub fn of(sensors: List<Sensor>, limits: Limits) -> Survey {
   Survey { sensors, sets, stretches: found, endings: explained }
 }
 
+// The survey's claims rely on this, so it has claims of its own: no sound frame is left out.
 fn timelines_of(sensors: [Sensor]) -> List<Timeline> {
+  claim result.size == sensors.size
+  claim every s, sensor in sensors {
+    result[s].size == sensor.files.sound.size
+      and every i, frame in sensor.files.sound { result[s][i] == frame.time }
+  }
+
   sensors.map(sensor => sensor.files.sound.map(frame => frame.time))
 }
 
