@@ -6,6 +6,7 @@ import ./matching { Time }
 // whose time isn't 12, and 12.png.part, which isn't finished.
 pub fn capture_time(name: Str, extension: Str?) -> Time? {
   claim if result is some(time) { time == value_of_digits(name.cut('.').0, 10) }
+  claim (result is not none) == is_frame_name(name, extension)
 
   (digits, ending) = name.cut('.')
   is_frame = if extension is some(wanted) {
@@ -19,4 +20,25 @@ pub fn capture_time(name: Str, extension: Str?) -> Time? {
 
 fn is_plain_extension(ending: Str) -> Bool {
   ending.get(0) is some(first) and first.is_letter() and not ending.has('.')
+}
+
+spec fn is_frame_name(name: Str, extension: Str?) -> Bool {
+  (number, ending) = name.cut('.')
+  is_number = number.size > 0
+    and (every c in number.bytes { '0' <= c <= '9' })
+    and value_of_digits(number, 10) < 1 << 63
+  if extension is not none { return is_number and ending == extension }
+  found = ending else return is_number
+  is_number
+    and found.size > 0
+    and found[0] is 'a'..='z' | 'A'..='Z'
+    and every c in found.bytes { c != '.' }
+}
+
+// Whatever the time, a frame that's named in the usual way is never passed over.
+pub proof fn usual_names_are_frames(name: Str, time: Time, width: Int) {
+  require name.bytes == zero_padded(time, width) + ".jpg".bytes
+  claim capture_time(name, none) == time and capture_time(name, "jpg") == time
+
+  number_reads_back(time, width)
 }
