@@ -1,6 +1,8 @@
 // Decides which of a sensor's files are sound frames.
 import ./matching { Time }
 
+part proofs/frames
+
 // Why a file was rejected.
 pub type Flaw = short | frozen | duplicate | unreadable
 
@@ -36,6 +38,39 @@ spec fn is_from(frame: Frame, capture: Capture) -> Bool {
   frame.name == capture.name and frame.time == capture.time and capture.contents == frame.contents
 }
 
+// The rules for rejecting a file, over a listing that may be in any order.
+spec fn flaw_of(capture: Capture, captures: [Capture], standards: Standards) -> Flaw? {
+  if first_flaw(capture, captures, standards.min_bytes) is some(flaw) { return flaw }
+  whole = whole_among(captures, standards.min_bytes)
+  if run_length(capture, whole) >= standards.frozen_run { :frozen } else { none }
+}
+
+// A file is whole if it has none of these flaws.
+spec fn first_flaw(capture: Capture, captures: [Capture], min_bytes: Int) -> Flaw? {
+  contents = capture.contents else return :unreadable
+  if contents.size < min_bytes { return :short }
+  if captures.count(other => other.time == capture.time) > 1 { :duplicate } else { none }
+}
+
+spec fn whole_among(captures: [Capture], min_bytes: Int) -> [Capture] {
+  captures.filter(capture => first_flaw(capture, captures, min_bytes) is none)
+}
+
+// A file's run is the whole files that no different contents separate from it in time.
+spec fn run_length(capture: Capture, whole: [Capture]) -> Int {
+  whole.count(other => is_unchanged_until(capture, other.time, whole))
+}
+
+spec fn is_unchanged_until(capture: Capture, time: Int, whole: [Capture]) -> Bool {
+  every between in whole {
+    if min(capture.time, time) <= between.time <= max(capture.time, time) {
+      between.contents == capture.contents
+    }
+  }
+}
+
+spec fn Frame.capture(self) -> Capture { Capture { name: @name, time: @time, contents: @contents } }
+
 // Runs are looked for among the files that have no other flaw, so that a short file in the middle
 // of a freeze doesn't hide it.
 pub fn sift(take captures: List<Capture>, standards: Standards) -> Sifted {
@@ -43,10 +78,28 @@ pub fn sift(take captures: List<Capture>, standards: Standards) -> Sifted {
   claim every frame in result.sound { (old captures).any(capture => is_from(frame, capture)) }
   claim result.sound.size + result.rejects.size == old captures.size
 
+  // A file is kept if, and only if, it has no flaw.
+  spec listed = old captures
+  claim every frame in result.sound { flaw_of(frame.capture(), listed, standards) is none }
+  claim every capture in listed {
+    if flaw_of(capture, listed, standards) is none {
+      result.sound.any(frame => is_from(frame, capture))
+    }
+  }
+
   captures.sort_by_int(capture => capture.time)
+  proof order_is_ignored(listed, captures, standards)
   var rejects = List<Reject>()
   whole = whole_frames(captures, standards.min_bytes, edit rejects)
   sound = live_frames(whole, standards.frozen_run, edit rejects)
+  prove every capture in captures {
+    if flaw_of(capture, captures, standards) is none { sound.any(frame => is_from(frame, capture)) }
+  } by {
+    spec kept = whole.map(frame => frame.capture())
+    prove kept.has(capture)
+    if kept.find(capture) is some(at) { prove is_from(whole[at], capture) and sound.has(whole[at]) }
+  }
+
   rejects.sort_by_int(reject => reject.time)
   Sifted { sound, rejects }
 }
@@ -58,9 +111,14 @@ fn whole_frames(captures: [Capture], min_bytes: Size, edit rejects: List<Reject>
   claim every frame in result { frame.contents.size >= min_bytes }
   claim every frame in result { captures.any(capture => is_from(frame, capture)) }
   claim result.size + rejects.size == captures.size + old rejects.size
+  claim result.map(frame => frame.capture()) == whole_among(captures, min_bytes)
 
   var whole = List<Frame>()
   for at, capture in captures {
+    invariant whole.map(frame => frame.capture())
+      == captures[..at].filter(each => first_flaw(each, captures, min_bytes) is none)
+
+    proof twins_are_neighbors(captures, at)
     Capture { name, time, .. } = capture
     shares_time = (at > 0 and captures[at - 1].time == time)
       or (at + 1 < captures.size and captures[at + 1].time == time)
@@ -98,6 +156,11 @@ fn live_frames(frames: [Frame], frozen_run: RunLength, edit rejects: List<Reject
     }
   }
 
+  spec whole = frames.map(frame => frame.capture())
+  claim every frame in frames {
+    result.has(frame) == (run_length(frame.capture(), whole) < frozen_run)
+  }
+
   frozen = find_frozen(frames, frozen_run)
   var live = List<Frame>()
   for at, frame in frames {
@@ -113,7 +176,10 @@ fn live_frames(frames: [Frame], frozen_run: RunLength, edit rejects: List<Reject
 
 // Returns, for each frame, whether it's one of `frozen_run` or more identical frames in a row.
 fn find_frozen(frames: [Frame], frozen_run: RunLength) -> List<Bool> {
+  proved require are_in_order(frames)
+  spec whole = frames.map(frame => frame.capture())
   claim result.size == frames.size
+  claim every i in 0..frames.size { result[i] == (run_length(whole[i], whole) >= frozen_run) }
   claim every start in 0..frames.size {
     every end in start + frozen_run..=frames.size {
       if is_run(frames, start, end) {
@@ -133,8 +199,72 @@ fn find_frozen(frames: [Frame], frozen_run: RunLength) -> List<Bool> {
     var end = start + 1
     while end < frames.size and frames[end].contents == frames[start].contents { end += 1 }
 
+    prove every i in start..end { run_length(whole[i], whole) == end - start } by {
+      run_is_counted(whole, start, end, i)
+    }
+
     frozen.grow_to(end, end - start >= frozen_run)
   }
 
   frozen
+}
+
+// The next three say what harm can't happen, without using the rules in `flaw_of`.
+
+// A sensor that works loses nothing.
+pub proof fn good_files_are_kept(captures: List<Capture>, standards: Standards) {
+  require every capture in captures {
+    capture.contents is some(contents) and contents.size >= standards.min_bytes
+  }
+
+  require every j in 0..captures.size {
+    every i in 0..j {
+      captures[i].time != captures[j].time and captures[i].contents != captures[j].contents
+    }
+  }
+
+  claim every capture in captures {
+    sift(captures, standards).sound.any(frame => is_from(frame, capture))
+  }
+
+  prove every at in 0..captures.size { flaw_of(captures[at], captures, standards) is none } by {
+    unique_is_sound(captures, at, standards)
+  }
+}
+
+// There is never a doubt about which file a sound frame's time stands for.
+pub proof fn shared_times_are_rejected(
+  captures: List<Capture>,
+  standards: Standards,
+  i: Int,
+  j: Int,
+) {
+  require 0 <= i < j < captures.size, captures[i].time == captures[j].time
+  claim every frame in sift(captures, standards).sound { frame.time != captures[i].time }
+
+  time = captures[i].time
+  two_are_counted(captures, i, j, other => other.time == time)
+}
+
+// By default, a stuck picture never passes for driving: if a file repeats a sound frame, a
+// different picture was taken between the two.
+pub proof fn repeats_are_rejected(
+  captures: List<Capture>,
+  standards: Standards,
+  frame: Frame,
+  repeat: Capture,
+) {
+  require standards.frozen_run == 2, sift(captures, standards).sound.has(frame)
+  require captures.has(repeat), repeat.contents == frame.contents, repeat.time != frame.time
+  require captures.count(other => other.time == repeat.time) == 1
+  claim any between in captures {
+    min(frame.time, repeat.time) < between.time < max(frame.time, repeat.time)
+      and between.contents is some(contents)
+      and contents != frame.contents
+      and contents.size >= standards.min_bytes
+  }
+
+  capture = frame.capture()
+  prove captures.has(capture) and flaw_of(capture, captures, standards) is none
+  repeat_is_separated(captures, standards.min_bytes, capture, repeat)
 }
