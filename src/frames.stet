@@ -20,7 +20,7 @@ pub data Standards { min_bytes: Size, frozen_run: RunLength }
 
 // One sensor's files. Both lists are in order of time.
 pub type Sifted { pub readonly sound: List<Frame>, pub readonly rejects: List<Reject> }
-  claim are_in_order(@sound)
+  claim are_in_order(@sound) and are_sorted_rejects(@rejects)
 
 pub spec fn are_in_order(frames: [Frame]) -> Bool {
   every j in 0..frames.size {
@@ -32,6 +32,16 @@ pub spec fn are_sorted(captures: [Capture]) -> Bool {
   every j in 0..captures.size {
     every i in 0..j { captures[i].time <= captures[j].time }
   }
+}
+
+pub spec fn are_sorted_rejects(rejects: [Reject]) -> Bool {
+  every j in 0..rejects.size {
+    every i in 0..j { rejects[i].time <= rejects[j].time }
+  }
+}
+
+spec fn is_reject_of(reject: Reject, capture: Capture, flaw: Flaw?) -> Bool {
+  reject.name == capture.name and reject.time == capture.time and flaw == reject.flaw
 }
 
 spec fn is_from(frame: Frame, capture: Capture) -> Bool {
@@ -87,6 +97,17 @@ pub fn sift(take captures: List<Capture>, standards: Standards) -> Sifted {
     }
   }
 
+  // Every other file is reported, and every flaw that's reported is true.
+  claim every capture in listed {
+    if flaw_of(capture, listed, standards) is some(flaw) {
+      result.rejects.has(Reject { name: capture.name, time: capture.time, flaw })
+    }
+  }
+
+  claim every reject in result.rejects {
+    listed.any(capture => is_reject_of(reject, capture, flaw_of(capture, listed, standards)))
+  }
+
   captures.sort_by_int(capture => capture.time)
   proof order_is_ignored(listed, captures, standards)
   var rejects = List<Reject>()
@@ -98,6 +119,18 @@ pub fn sift(take captures: List<Capture>, standards: Standards) -> Sifted {
     spec kept = whole.map(frame => frame.capture())
     prove kept.has(capture)
     if kept.find(capture) is some(at) { prove is_from(whole[at], capture) and sound.has(whole[at]) }
+  }
+
+  prove every capture in captures {
+    if flaw_of(capture, captures, standards) is some(flaw) {
+      rejects.has(Reject { name: capture.name, time: capture.time, flaw })
+    }
+  } by {
+    spec kept = whole.map(frame => frame.capture())
+    prove kept.has(capture) == (first_flaw(capture, captures, standards.min_bytes) is none)
+    if kept.find(capture) is some(at) {
+      prove is_from(whole[at], capture) and not sound.has(whole[at])
+    }
   }
 
   rejects.sort_by_int(reject => reject.time)
@@ -112,6 +145,18 @@ fn whole_frames(captures: [Capture], min_bytes: Size, edit rejects: List<Reject>
   claim every frame in result { captures.any(capture => is_from(frame, capture)) }
   claim result.size + rejects.size == captures.size + old rejects.size
   claim result.map(frame => frame.capture()) == whole_among(captures, min_bytes)
+  claim every capture in captures {
+    if first_flaw(capture, captures, min_bytes) is some(flaw) {
+      rejects.has(Reject { name: capture.name, time: capture.time, flaw })
+    }
+  }
+
+  claim every reject in rejects {
+    (old rejects).has(reject)
+      or captures.any(
+        capture => is_reject_of(reject, capture, first_flaw(capture, captures, min_bytes))
+      )
+  }
 
   var whole = List<Frame>()
   for at, capture in captures {
@@ -159,6 +204,19 @@ fn live_frames(frames: [Frame], frozen_run: RunLength, edit rejects: List<Reject
   spec whole = frames.map(frame => frame.capture())
   claim every frame in frames {
     result.has(frame) == (run_length(frame.capture(), whole) < frozen_run)
+  }
+
+  claim every frame in frames {
+    result.has(frame) or rejects.has(Reject { name: frame.name, time: frame.time, flaw: :frozen })
+  }
+
+  claim every reject in old rejects { rejects.has(reject) }
+  claim every reject in rejects {
+    (old rejects).has(reject)
+      or frames.any(
+        frame => is_reject_of(reject, frame.capture(), :frozen)
+          and run_length(frame.capture(), whole) >= frozen_run
+      )
   }
 
   frozen = find_frozen(frames, frozen_run)
