@@ -4,15 +4,26 @@ import ./frames { Frame, Sifted }
 import ./matching { FrameSet, Timeline }
 import ./stretches { Limits, Stretch }
 
+part proofs/survey
+
 // `ignored` is how many names in its folder have no time.
 pub data Sensor { name: Text, files: Sifted, ignored: Size }
 
-pub data Survey {
-  sensors: List<Sensor>,
-  sets: List<FrameSet>,
-  stretches: List<Stretch>,
-  endings: List<Ending>,  // one for each stretch
+// Every set is in exactly one stretch, and has one sound frame of each sensor. Sets are in order.
+pub type Survey {
+  pub readonly sensors: List<Sensor>,
+  pub readonly sets: List<FrameSet>,
+  pub readonly stretches: List<Stretch>,
+  pub readonly endings: List<Ending>,  // one for each stretch
 }
+  claim @sensors.size > 0 and stretches.covers(@stretches, @sets.size)
+  claim every set in @sets {
+    set.size == @sensors.size
+      and every s in 0..set.size { 0 <= set[s] < @sensors[s].files.sound.size }
+  }
+  claim every j in 0..@sets.size {
+    every i in 0..j { matching.is_before(@sets[i], @sets[j]) }
+  }
 
 // Returns one sensor's frame in one of the sets.
 pub fn Survey.frame(self, set: Int, sensor: Int) -> read Frame {
@@ -27,7 +38,6 @@ pub fn of(sensors: List<Sensor>, limits: Limits) -> Survey {
   require sensors.size > 0
   spec count = sensors.size
   claim result.sensors == sensors and result.endings.size == result.stretches.size
-  claim stretches.covers(result.stretches, result.sets.size)
 
   // Each set has one sound frame of each sensor.
   claim every set in result.sets {
@@ -93,17 +103,45 @@ fn timelines_of(sensors: [Sensor]) -> List<Timeline> {
 
 // Returns the times of a stretch's earliest and latest frames.
 pub fn Survey.period(self, stretch: Stretch) -> (Int, Int) {
+  proved require 0 <= stretch.first <= stretch.last < @sets.size
+  claim any s in 0..@sensors.size { @time(stretch.first, s) == result.0 }
+  claim any s in 0..@sensors.size { @time(stretch.last, s) == result.1 }
+  claim every i in stretch.first..=stretch.last {
+    every s in 0..@sensors.size { result.0 <= @time(i, s) <= result.1 }
+  }
+
   first = List.filled_by(@sensors.size, sensor => @frame(stretch.first, sensor).time)
   last = List.filled_by(@sensors.size, sensor => @frame(stretch.last, sensor).time)
   (some(start), some(end)) = (first.min(), last.max()) else panic("a survey has a sensor")
   (start, end)
 }
 
+// The unit of time that begins at `tick` lies between two of the stretch's frames.
+spec fn Survey.is_during(self, stretch: Stretch, tick: Int) -> Bool {
+  0 <= stretch.first <= stretch.last < @sets.size
+    and (any s in 0..@sensors.size { @time(stretch.first, s) <= tick })
+    and any s in 0..@sensors.size { tick < @time(stretch.last, s) }
+}
+
+// How many of the units of time before `until` are in at least one of `some_stretches`.
+spec fn Survey.ticks_in(self, some_stretches: [Stretch], until: Int) -> Int {
+  range_list(0, until).count(tick => some_stretches.any(stretch => @is_during(stretch, tick)))
+}
+
 // Returns how long the stretches last in all. With a wide tolerance, neighbors can overlap.
 pub fn Survey.usable_time(self) -> Int {
+  claim result == @ticks_in(@stretches, 1 << 63)
+
   var total = 0, counted_to = 0
-  for stretch in @stretches {
+  for at, stretch in @stretches {
+    invariant total == @ticks_in(@stretches[..at], 1 << 63)
+    invariant if at == 0 { counted_to == 0 } else { @ends_at(@stretches[at - 1], counted_to) }
+    invariant every i in 0..at {
+      every s in 0..@sensors.size { @time(@stretches[i].last, s) <= counted_to }
+    }
+
     (start, end) = @period(stretch)
+    proof adds_its_ticks(self, at, start, end, counted_to)
     total += end - max(start, counted_to)
     counted_to = end
   }
