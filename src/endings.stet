@@ -1,7 +1,9 @@
 // Works out which sensor ended a stretch, and how.
 import ./frames { Reject }
-import ./matching { FrameSet, Time, Timeline }
+import ./matching { FrameSet, Span, Time, Timeline }
 import ./stretches { Limits }
+
+part proofs/endings
 
 pub type Cause =
   | rejected(Reject)  // It wrote this file where a sound frame was due.
@@ -13,17 +15,51 @@ pub type Cause =
 pub data Ending { sensor: Int, cause: Cause, also_silent: List<Int> }
 
 // What's known about one sensor. `usual_wait` is the median time between its sound frames.
-pub type Track { times: Timeline, rejects: List<Reject>, usual_wait: Int }
+pub type Track { pub readonly times: Timeline, pub readonly rejects: List<Reject>, usual_wait: Int }
+  claim matching.is_in_order(@times) and frames.are_sorted_rejects(@rejects) and @usual_wait >= 0
 
 pub fn Track.new(times: Timeline, rejects: List<Reject>) -> Track {
+  proved require matching.is_in_order(times) and frames.are_sorted_rejects(rejects)
+  claim result.times == times and result.rejects == rejects
+
   waits = List.filled_by(max(times.size - 1, 0), i => times[i + 1] - times[i]).sorted()
   usual_wait = if waits.is_empty() { 0 } else { waits[(waits.size - 1) / 2] }
   Track { times, rejects, usual_wait }
 }
 
+// The sensor has no sound frame in the allowed gap after the one at `position`.
+spec fn Track.is_silent_after(self, position: Int, max_gap: Int) -> Bool {
+  0 <= position < @times.size and not @times.any(time => 0 < time - @times[position] <= max_gap)
+}
+
+// The file is in the allowed gap after the frame at `position`, and before the next sound frame.
+spec fn Track.is_due_after(self, position: Int, file: Reject, max_gap: Int) -> Bool {
+  0 <= position < @times.size
+    and 0 < file.time - @times[position] <= max_gap
+    and not @times.any(time => @times[position] < time < file.time)
+}
+
+// The sensor did what `cause` says, after its frame at `position`.
+spec fn Track.shows(self, position: Int, cause: Cause, max_gap: Int) -> Bool {
+  if not (0 <= position < @times.size) { return false }
+  has_reject = @rejects.any(file => @is_due_after(position, file, max_gap))
+  is_last = position + 1 == @times.size
+  is_late = @is_silent_after(position, max_gap)
+    or 2 * (@times[position + 1] - @times[position]) > 3 * @usual_wait
+  match cause {
+    :rejected(file) => @rejects.has(file)
+      and @is_due_after(position, file, max_gap)
+      and not @rejects.any(other => @times[position] < other.time < file.time)
+    :stopped => not has_reject and is_last
+    :missing => not has_reject and not is_last and is_late
+    :out_of_step => not has_reject and not is_late
+  }
+}
+
 // The time from one of a sensor's sound frames to its next.
 data Wait {
   sensor: Int,
+  position: Int,  // of the frame that it starts at
   start: Time,
   cause: Cause,      // the ending's cause, if this wait is to blame
   is_silence: Bool,  // longer than the allowed gap, or endless
@@ -31,6 +67,11 @@ data Wait {
 }
 
 fn Track.wait_after(self, sensor: Int, position: Int, max_gap: Int) -> Wait {
+  proved require 0 <= position < @times.size and max_gap >= 0
+  claim result.sensor == sensor and result.position == position and result.start == @times[position]
+  claim result.is_silence == @is_silent_after(position, max_gap)
+  claim @shows(position, result.cause, max_gap)
+
   start = @times[position]
   length = @times.get(position + 1).map(next => next - start)
   reach = if length is some(span) { min(span, max_gap) } else { max_gap }
@@ -48,30 +89,97 @@ fn Track.wait_after(self, sensor: Int, position: Int, max_gap: Int) -> Wait {
     :out_of_step
   }
 
-  Wait { sensor, start, cause, is_silence, stray: stray.abs() }
+  Wait { sensor, position, start, cause, is_silence, stray: stray.abs() }
+}
+
+// The end of a stretch, as the claims see it. `last` is its last set, and `next` is the next
+// stretch's first.
+pub spec data Break { tracks: List<Track>, last: FrameSet, next: FrameSet?, max_gap: Int }
+
+pub spec fn Break.is_valid(self) -> Bool {
+  @tracks.size > 0
+    and @last.size == @tracks.size
+    and (every s in 0..@tracks.size { 0 <= @last[s] < @tracks[s].times.size })
+    and if @next is some(set) { matching.is_before(@last, set) } else { true }
+}
+
+// The sensor's frame at `position` is its frame in the last set, or is in the allowed gap after
+// that, and before the next stretch.
+spec fn Break.has_frame(self, sensor: Int, position: Int) -> Bool {
+  @is_valid()
+    and 0 <= sensor < @tracks.size
+    and @last[sensor] <= position < @tracks[sensor].times.size
+    and @tracks[sensor].times[position] - @tracks[sensor].times[@last[sensor]] <= @max_gap
+    and if @next is some(set) { position < set[sensor] } else { true }
+}
+
+spec fn Break.has_silence(self, sensor: Int, position: Int) -> Bool {
+  @has_frame(sensor, position) and @tracks[sensor].is_silent_after(position, @max_gap)
+}
+
+spec fn Break.falls_silent(self, sensor: Int) -> Bool {
+  any position: Int { @has_silence(sensor, position) }
+}
+
+// What's said of the blamed sensor happened. `out_of_step` says only that none fell silent.
+pub spec fn Break.has_cause(self, ending: Ending) -> Bool {
+  if not (0 <= ending.sensor < @tracks.size) { return false }
+  if ending.cause is :out_of_step {
+    return every s in 0..@tracks.size { not @falls_silent(s) }
+  }
+
+  any position: Int {
+    @has_frame(ending.sensor, position)
+      and @tracks[ending.sensor].shows(position, ending.cause, @max_gap)
+  }
+}
+
+// If any sensor fell silent, the blamed one was the first, and the cause is that silence's.
+pub spec fn Break.blames_first_silence(self, ending: Ending) -> Bool {
+  (every s in 0..@tracks.size { not @falls_silent(s) }) or any first: Int {
+    @has_silence(ending.sensor, first)
+      and @tracks[ending.sensor].shows(first, ending.cause, @max_gap)
+      and every s in 0..@tracks.size {
+        every position: Int {
+          if @has_silence(s, position) {
+            @tracks[ending.sensor].times[first] <= @tracks[s].times[position]
+          }
+        }
+      }
+  }
+}
+
+// The other sensors that fell silent are all listed, and no others are.
+pub spec fn Break.lists_the_silent(self, ending: Ending) -> Bool {
+  every s: Int {
+    ending.also_silent.has(s) == (s != ending.sensor and @falls_silent(s))
+  }
 }
 
 // Explains why nothing followed the set `last`. `next` is the next stretch's first set.
 //
 // It looks at the waits that began while a set could still have followed, and takes the strongest
 // evidence that they have: a silence, then a lost frame, and then a change of rhythm.
-pub fn explain(tracks: [Track], last: FrameSet, next: FrameSet?, limits: Limits) -> Ending {
-  var waits = List<Wait>(), in_time = List<Timeline>()
-  for sensor, track in tracks {
-    too_late = stretches.first_too_late(track.times, last[sensor], limits.max_gap)
-    in_time.push(track.times[last[sensor] + 1..too_late])
-    end = if next is some(set) { min(too_late, set[sensor]) } else { too_late }
-    for position in last[sensor]..end {
-      waits.push(track.wait_after(sensor, position, limits.max_gap))
-    }
-  }
+pub fn explain(tracks: List<Track>, last: FrameSet, next: FrameSet?, limits: Limits) -> Ending {
+  spec gap = Break { tracks, last, next, max_gap: limits.max_gap }
+  proved require gap.is_valid()
+  claim gap.has_cause(result)
+  claim gap.blames_first_silence(result)
+  claim gap.lists_the_silent(result)
 
-  waits.sort_by_int(wait => wait.start)
+  waits = waits_after(tracks, last, next, limits.max_gap)
   silences = waits.filter(wait => wait.is_silence)
   if silences.first() is some(first) {
     also_silent = silences[1..].map(wait => wait.sensor)
+    proof first_silence_is_true(gap, waits, silences, also_silent)
     return Ending { sensor: first.sensor, cause: first.cause, also_silent }
   }
+
+  prove every s: Int { not gap.falls_silent(s) }
+  in_time = List.filled_by(tracks.size, s => {
+    times = tracks[s].times
+    copy times[last[s] + 1..stretches.first_too_late(times, last[s], limits.max_gap)]
+  })
 
   // A lost frame is no explanation if the sensors that lost none didn't agree either.
   losses = waits.filter(wait => wait.cause is not :out_of_step)
@@ -84,6 +192,70 @@ pub fn explain(tracks: [Track], last: FrameSet, next: FrameSet?, limits: Limits)
   oddest = waits.max_by(wait => (is_odd_one_out[wait.sensor], wait.stray))
     else panic("each sensor has a wait after its frame in the last set")
   Ending { sensor: oddest.sensor, cause: :out_of_step, also_silent: [] }
+}
+
+// The waits are true, and there is one for each frame that's looked at.
+spec fn Break.has_waits(self, waits: [Wait]) -> Bool {
+  (every wait in waits { @has_wait(wait) })
+    and waits.all_distinct(wait => (wait.sensor, wait.position))
+    and every s: Int {
+      every position: Int {
+        if @has_frame(s, position) {
+          waits.any(wait => wait.sensor == s and wait.position == position)
+        }
+      }
+    }
+}
+
+spec fn Break.has_wait(self, wait: Wait) -> Bool {
+  @has_frame(wait.sensor, wait.position)
+    and wait.start == @tracks[wait.sensor].times[wait.position]
+    and wait.is_silence == @has_silence(wait.sensor, wait.position)
+    and @tracks[wait.sensor].shows(wait.position, wait.cause, @max_gap)
+}
+
+// Returns the waits that began while a set could still have followed `last`, earliest first.
+fn waits_after(tracks: List<Track>, last: FrameSet, next: FrameSet?, max_gap: Span) -> List<Wait> {
+  spec gap = Break { tracks, last, next, max_gap }
+  proved require gap.is_valid()
+  claim gap.has_waits(result) and result.sorted((a, b) => a.start < b.start)
+
+  var waits = List<Wait>()
+  for sensor, track in tracks {
+    invariant every wait in waits { gap.has_wait(wait) and wait.sensor < sensor }
+    invariant waits.all_distinct(wait => (wait.sensor, wait.position))
+    invariant every s in 0..sensor {
+      every p: Int {
+        if gap.has_frame(s, p) { waits.any(wait => wait.sensor == s and wait.position == p) }
+      }
+    }
+
+    too_late = stretches.first_too_late(track.times, last[sensor], max_gap)
+    end = if next is some(set) { min(too_late, set[sensor]) } else { too_late }
+    prove every p: Int { gap.has_frame(sensor, p) == (last[sensor] <= p < end) }
+    for position in last[sensor]..end {
+      invariant every wait in waits {
+        gap.has_wait(wait)
+          and (wait.sensor < sensor or (wait.sensor == sensor and wait.position < position))
+      }
+
+      invariant waits.all_distinct(wait => (wait.sensor, wait.position))
+      invariant every s in 0..=sensor {
+        every p: Int {
+          if gap.has_frame(s, p) and (s < sensor or p < position) {
+            waits.any(wait => wait.sensor == s and wait.position == p)
+          }
+        }
+      }
+
+      waits.push(track.wait_after(sensor, position, max_gap))
+    }
+  }
+
+  spec unsorted = waits
+  waits.sort_by_int(wait => wait.start)
+  proof permutation_distinct(unsorted, waits, wait => (wait.sensor, wait.position))
+  waits
 }
 
 // Returns whether the other sensors' frames make a set.

@@ -79,10 +79,23 @@ pub fn of(sensors: List<Sensor>, limits: Limits) -> Survey {
     }
   }
 
+  // What's said of the sensors that ended each stretch is true.
+  claim every at, stretch in result.stretches {
+    gap = endings.Break {
+      tracks: tracks_of(sensors),
+      last: result.sets[stretch.last],
+      next: result.sets.get(stretch.last + 1),
+      max_gap: limits.max_gap,
+    }
+
+    ending = result.endings[at]
+    gap.has_cause(ending) and gap.blames_first_silence(ending) and gap.lists_the_silent(ending)
+  }
+
   timelines = timelines_of(sensors)
   sets = stretches.choose_sets(timelines, limits)
   found = stretches.split(timelines, sets, limits)
-  tracks = List.filled_by(sensors.size, s => Track(timelines[s], sensors[s].files.rejects))
+  tracks = tracks_of(sensors)
   explained = found.map(
     stretch => endings.explain(tracks, sets[stretch.last], sets.get(stretch.last + 1), limits)
   )
@@ -99,6 +112,17 @@ fn timelines_of(sensors: [Sensor]) -> List<Timeline> {
   }
 
   sensors.map(sensor => sensor.files.sound.map(frame => frame.time))
+}
+
+// The claim about endings relies on this in the same way.
+fn tracks_of(sensors: [Sensor]) -> List<Track> {
+  claim result.size == sensors.size
+  claim every s, sensor in sensors {
+    result[s].times == timelines_of(sensors)[s] and result[s].rejects == sensor.files.rejects
+  }
+
+  timelines = timelines_of(sensors)
+  List.filled_by(sensors.size, s => Track(timelines[s], sensors[s].files.rejects))
 }
 
 // Returns the times of a stretch's earliest and latest frames.

@@ -1,0 +1,47 @@
+// Lemmas about the sensors that fell silent after a stretch.
+part of endings
+
+proof fn first_silence_is_true(gap: Break, waits: [Wait], silences: [Wait], also_silent: [Int]) {
+  require gap.has_waits(waits), waits.sorted((a, b) => a.start < b.start)
+  require silences == waits.filter(wait => wait.is_silence), silences.size > 0
+  require also_silent == silences[1..].map(wait => wait.sensor)
+
+  first = silences[0]
+  claim gap.has_wait(first)
+    and gap.has_silence(first.sensor, first.position)
+    and first.cause != :out_of_step
+  claim every s: Int {
+    every position: Int {
+      if gap.has_silence(s, position) { first.start <= gap.tracks[s].times[position] }
+    }
+  }
+
+  claim every s: Int {
+    also_silent.has(s) == (s != first.sensor and gap.falls_silent(s))
+  }
+
+  prove every wait in silences {
+    gap.has_wait(wait) and gap.has_silence(wait.sensor, wait.position)
+  }
+
+  prove every wait in silences { first.start <= wait.start }
+  prove every s: Int {
+    every p: Int {
+      if gap.has_silence(s, p) {
+        silences.any(wait => wait.sensor == s and wait.position == p)
+      }
+    }
+  }
+
+  prove silences.all_distinct(wait => (wait.sensor, wait.position))
+  prove every wait in silences[1..] { wait.sensor != first.sensor } by {
+    falls_silent_once(gap, first.sensor, first.position, wait.position)
+  }
+
+  prove every i in 1..silences.size { also_silent[i - 1] == silences[i].sensor }
+}
+
+// A silence outlasts the allowed gap, so the frame after it isn't looked at.
+proof fn falls_silent_once(gap: Break, sensor: Int, a: Int, b: Int) {
+  claim if gap.has_silence(sensor, a) and gap.has_silence(sensor, b) { a == b }
+}
