@@ -16,14 +16,30 @@ pub data Ending { sensor: Int, cause: Cause, also_silent: List<Int> }
 
 // What's known about one sensor. `usual_wait` is the median time between its sound frames.
 pub type Track { pub readonly times: Timeline, pub readonly rejects: List<Reject>, usual_wait: Int }
-  claim matching.is_in_order(@times) and frames.are_sorted_rejects(@rejects) and @usual_wait >= 0
+  claim matching.is_in_order(@times) and frames.are_sorted_rejects(@rejects)
+  claim @usual_wait >= 0 and is_median(@usual_wait, waits_of(@times))
+
+spec fn waits_of(times: [Time]) -> [Int] {
+  range_list(1, times.size).map(i => times[i] - times[i - 1])
+}
+
+// Of two in the middle, it's the lower one.
+spec fn is_median(middle: Int, waits: [Int]) -> Bool {
+  waits.size == 0
+    or 2 * waits.count(wait => wait < middle)
+      < waits.size
+      <= 2 * waits.count(wait => wait <= middle)
+}
 
 pub fn Track.new(times: Timeline, rejects: List<Reject>) -> Track {
   proved require matching.is_in_order(times) and frames.are_sorted_rejects(rejects)
   claim result.times == times and result.rejects == rejects
 
-  waits = List.filled_by(max(times.size - 1, 0), i => times[i + 1] - times[i]).sorted()
+  var waits = List.filled_by(max(times.size - 1, 0), i => times[i + 1] - times[i])
+  prove waits == waits_of(times)
+  waits.sort()
   usual_wait = if waits.is_empty() { 0 } else { waits[(waits.size - 1) / 2] }
+  proof middle_is_median(waits_of(times), waits, usual_wait)
   Track { times, rejects, usual_wait }
 }
 

@@ -1,5 +1,19 @@
-// Lemmas about the sensors that fell silent after a stretch.
+// Lemmas about a sensor's usual wait, and the sensors that fell silent after a stretch.
 part of endings
+
+proof fn middle_is_median(waits: [Int], sorted: [Int], middle: Int) {
+  require is_permutation(waits, sorted), sorted.sorted((a, b) => a < b)
+  require sorted.size == 0 or middle == sorted[(sorted.size - 1) / 2]
+  claim is_median(middle, waits)
+
+  if sorted.size > 0 {
+    at = (sorted.size - 1) / 2
+    count_join(sorted[..at], sorted[at..], wait => wait < middle)
+    count_range(sorted[at..], wait => wait < middle)
+    count_join(sorted[..at + 1], sorted[at + 1..], wait => wait <= middle)
+    filter_all(sorted[..at + 1], wait => wait <= middle)
+  }
+}
 
 proof fn first_silence_is_true(gap: Break, waits: [Wait], silences: [Wait], also_silent: [Int]) {
   require gap.has_waits(waits), waits.sorted((a, b) => a.start < b.start)
