@@ -1,6 +1,11 @@
 # Notes
 
 ## Open questions about the spec
+- **If two sensors fail close together, should the blame go to the one that cost the set?** Today
+  it goes by the order under "Other rules", so it can name a real fault that didn't end the
+  stretch, and leave out the one that did. Say that a camera drops its frame at 500, and so ends a
+  stretch at 400. A radar is blamed if it dropped a frame at 450 that no set needed, and a lidar is
+  blamed if it fell silent after a good frame at 500.
 - **Is the first frame of a frozen run good?** It may be, but the spec rejects "runs", so all of
   the run is rejected, and two identical frames are a run unless `--frozen-run` says more.
 - **What is a gap measured between?** Between a sensor's frames in two neighboring sets, for every
@@ -38,3 +43,5 @@
      sensors that lost none still agreed; or else
   3. a sensor without which the others agreed, as out of step. If there are several, or none, it's
      the one whose wait strayed furthest from its median.
+- There, "first" goes by the sensor's last sound frame before the fault. A tie goes to the earlier
+  wait, and then to the folder that was given first. Waits within the next stretch don't count.

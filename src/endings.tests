@@ -1,4 +1,4 @@
-import ./small_drives { Drive, SmallSpan, timelines_of }
+import ./small_drives { Drive, SmallSpan, possible_sets, timelines_of }
 
 fn endings_of(tracks: [Track], limits: Limits) -> List<Ending> {
   timelines = tracks.map(track => track.times)
@@ -61,6 +61,13 @@ test "a loss that costs nothing doesn't take the blame" {
   expect first_ending([steady(50, 450, 450), steady(100), jumping(20)]) == ending(2, :out_of_step)
 }
 
+// Both follow the rules in NOTES.md, which asks whether they should. Sensor 1 cost the set at 500.
+test "if two sensors fail close together, the blamed one may not have cost the set" {
+  expect first_ending([steady(100), steady(25, 500, 500), steady(50, 450, 450)])
+    == ending(2, :missing)
+  expect first_ending([steady(100, 600, 800), steady(25, 500, 500)]) == ending(0, :missing)
+}
+
 test "a silence after the next stretch has begun isn't blamed" {
   tracks = [Track([0, 50, 148], []), Track([0, 70, 152, 222], [])]
   expect first_ending(tracks).also_silent == []
@@ -84,4 +91,154 @@ test "a sensor with no frame in time is always named" (
       }
     }
   }
+}
+
+// What goes wrong with one sensor at 500.
+type Fault = outage | short_files | stop | jump_ahead | jump_back
+type Rate = Int where 0 <= it <= 2
+type Rates = List<Rate> where it.size <= 3
+
+// Every one of these has a frame at each 100.
+const periods = [25, 50, 100]
+
+// An outage or a run of short files lasts until `to`.
+fn faulty(period: Int, fault: Fault, to: Int) -> Track {
+  times = steady(period).times
+  lost = times.filter(time => 500 <= time <= to)
+  match fault {
+    :outage => steady(period, 500, to)
+    :short_files => steady(period, 500, to, lost.map(short_file))
+    :stop => steady(period, 500, 1000)
+    :jump_ahead => Track(times.map(time => Time(if time >= 500 { time + 12 } else { time })), [])
+    :jump_back => Track(times.map(time => Time(if time >= 500 { time - 12 } else { time })), [])
+  }
+}
+
+type FaultEnd = Int where 500 <= it <= 800
+
+test "if one sensor fails, it's blamed for what it did, and no healthy one is named" (
+  healthy: Rates,
+  rate: Rate,
+  place: Size,
+  to: FaultEnd,
+) {
+  // A sensor at the slowest rate means that every fault costs a set.
+  var tracks = [steady(100)] + healthy.map(each => steady(periods[each]))
+  culprit = place % (tracks.size + 1)
+  fault = each(Fault.all)
+  tracks.insert(culprit, faulty(periods[rate], fault, to))
+
+  cause: Cause = match fault {
+    :outage => :missing
+    :short_files => :rejected(short_file(500))
+    :stop => :stopped
+    :jump_ahead | :jump_back => :out_of_step
+  }
+
+  expect first_ending(tracks) == ending(culprit, cause)
+}
+
+// Drives that mostly keep a rhythm, so that many stretches end with no sensor silent.
+type Mishap = skipped | rejected | stray_reject | late | shifted
+type Tick = Int where 0 <= it <= 9
+type Mishaps = List<(Tick, Mishap)> where it.size <= 4
+data Rhythm { is_fast: Bool, mishaps: Mishaps }
+type Rhythms = List<Rhythm> where 1 <= it.size <= 4
+
+fn track_of(rhythm: Rhythm) -> Track {
+  period = if rhythm.is_fast { 6 } else { 12 }
+  var times = List<Time>(), rejects = List<Reject>(), shift = 0
+  for tick in 0..=120 / period {
+    has = rhythm.mishaps.filter(mishap => mishap.0 == tick).map(mishap => mishap.1)
+    if has.has(:shifted) { shift += 3 }
+    time = Time(tick * period + shift + if has.has(:late) { 4 } else { 0 })
+    if has.has(:rejected) {
+      rejects.push(short_file(time))
+    } else if not has.has(:skipped) {
+      times.push(time)
+    }
+
+    if has.has(:stray_reject) { rejects.push(short_file(time + 1)) }
+  }
+
+  Track(times, rejects)
+}
+
+// A wait as NOTES.md describes it. `loss` is none if the sensor lost no frame in it.
+data PlainWait { sensor: Int, start: Int, is_silence: Bool, loss: Cause?, stray: Int }
+
+fn plain_wait(sensor: Int, track: Track, start: Int, max_gap: Int) -> PlainWait {
+  lengths = List.filled_by(track.times.size - 1, i => track.times[i + 1] - track.times[i])
+  median =
+    lengths.filter(low => 2 * lengths.count(other => other <= low) >= lengths.size).min() else 0
+  end = track.times.first_where(time => time > start)
+  length = if end is some(time) { time - start } else { max_gap + 1 }
+  file = track.rejects.first_where(file => start < file.time <= start + min(length, max_gap))
+  loss: Cause? = if file is some(found) {
+    :rejected(found)
+  } else if end is none {
+    :stopped
+  } else if length > max_gap or 2 * length > 3 * median {
+    :missing
+  } else {
+    none
+  }
+
+  PlainWait { sensor, start, is_silence: length > max_gap, loss, stray: (length - median).abs() }
+}
+
+// The three rules for blame in NOTES.md. Ties go to the earlier wait, and then the earlier sensor.
+fn plain_ending(tracks: [Track], last: FrameSet, next: FrameSet?, limits: Limits) -> Ending {
+  var waits = List<PlainWait>(), in_time = List<Timeline>()
+  for s, track in tracks {
+    from = track.times[last[s]]
+    in_time.push(track.times.filter(time => from < time <= from + limits.max_gap))
+    for start in [from] + in_time[s] {
+      if next is some(set) and start >= track.times[set[s]] { break }
+      waits.push(plain_wait(s, track, start, limits.max_gap))
+    }
+  }
+
+  waits.sort_by(wait => (wait.start, wait.sensor))
+  silent = waits.filter(wait => wait.is_silence)
+  if silent.first() is some(first) and first.loss is some(cause) {
+    return ending(first.sensor, cause, silent[1..].map(wait => wait.sensor))
+  }
+
+  lossy = waits.filter(wait => wait.loss is not none)
+  if lossy.first() is some(first)
+      and first.loss is some(cause)
+      and agree_without(lossy.map(wait => wait.sensor), in_time, limits.tolerance) {
+    return ending(first.sensor, cause)
+  }
+
+  odd = waits.filter(wait => agree_without([wait.sensor], in_time, limits.tolerance))
+  suspects = if odd.is_empty() { waits } else { odd }
+  ending(suspects.sorted_by(wait => -wait.stray)[0].sensor, :out_of_step)
+}
+
+fn agree_without(left_out: [Int], timelines: [Timeline], tolerance: Int) -> Bool {
+  others = List.filled_by(timelines.size, s => s).filter(s => not left_out.has(s))
+  others.is_empty() or not possible_sets(others.map(s => timelines[s]), tolerance).is_empty()
+}
+
+fn expect_plain_endings(tracks: List<Track>, limits: Limits) {
+  timelines = tracks.map(track => track.times)
+  sets = stretches.choose_sets(timelines, limits)
+  expect endings_of(tracks, limits) == stretches.split(timelines, sets, limits)
+    .map(stretch => plain_ending(tracks, sets[stretch.last], sets.get(stretch.last + 1), limits))
+}
+
+test "blame agrees with a plain model, on steady drives with mishaps" (rhythms: Rhythms) {
+  limits = Limits { tolerance: each(0, 3), max_gap: each(12, 18, 24) }
+  expect_plain_endings(rhythms.map(track_of), limits)
+}
+
+test "blame agrees with a plain model, on drives with no rhythm" (
+  drive: Drive,
+  tolerance: SmallSpan,
+  max_gap: SmallSpan,
+) {
+  tracks = timelines_of(drive).map(times => Track(times, []))
+  expect_plain_endings(tracks, Limits { tolerance, max_gap })
 }
