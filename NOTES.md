@@ -32,7 +32,8 @@
   costs no later set. That needn't be the nearest.
 - Identical means byte for byte. A short, duplicate or unreadable file doesn't interrupt a run.
 - A file has one flaw: the first of unreadable, short, duplicate and frozen that applies.
-- A file whose size or date changes while it's read in full counts as unreadable.
+- A file whose size or date changes while it's sampled or read in full counts as unreadable. So
+  does one whose size or sample changes between those two reads.
 - An extension begins with a letter, so `12.5.png` is ignored, and isn't taken for 12. So is a
   number above 2^63 - 1. `--extension` may have dots in it, as `pcd.bin` does.
 - Subfolders aren't searched, and one folder can't be given twice, under any names.

@@ -35,7 +35,7 @@ pub fn list(folder: io.Folder, extension: Str?) -> Listing {
 
   readings = cores.map(sampled, reading => {
     if reading.outcome is :read(found) and found.size > sample_bytes and counts.get(found) != 1 {
-      Reading { ..reading, outcome: read_in_full(folder, reading.name, found.size) }
+      Reading { ..reading, outcome: read_in_full(folder, reading.name, found) }
     } else {
       reading
     }
@@ -51,26 +51,33 @@ pub fn list(folder: io.Folder, extension: Str?) -> Listing {
   listing
 }
 
-// The sample is from the middle, since headers and padding are alike in every frame.
 fn sample(folder: io.Folder, name: Str) -> Outcome {
-  {
-    file = folder.open(name)
-    size = file.size()
-    length = min(size, sample_bytes)
-    middle = file.read_exact((size - length) / 2, length) else fail file.error(:changed)
-    :read(Fingerprint { size, digest: sha256.sha256(middle) })
-  } catch error {
-    :failed(error)
-  }
+  :read(sample_of(folder.open(name))) catch error { :failed(error) }
 }
 
-fn read_in_full(folder: io.Folder, name: Str, size: Int) -> Outcome {
+// The sample is from the middle, since headers and padding are alike in every frame.
+fn sample_of(file: io.File) -> Fingerprint {
+  // `fail_if_changed` would cost every file a third system call, to find its size.
+  before = file.stat()
+  size = before.size
+  length = min(size, sample_bytes)
+  middle = file.read_exact((size - length) / 2, length) else fail file.error(:changed)
+  if file.stat() != before { fail file.error(:changed) }
+  Fingerprint { size, digest: sha256.sha256(middle) }
+}
+
+fn read_in_full(folder: io.Folder, name: Str, sampled: Fingerprint) -> Outcome {
   {
     file = folder.open(name)
     var hash = Sha256.new()
-    file.fail_if_changed(() => file.read_with(chunk => hash.add(chunk)))
-    if hash.size() != size { fail file.error(:changed) }
-    :read(Fingerprint { size, digest: hash.digest() })
+    file.fail_if_changed(() => {
+      // With another sample, it might be a copy of a file that isn't being read in full.
+      if sample_of(file) != sampled { fail file.error(:changed) }
+      file.read_with(chunk => hash.add(chunk))
+    })
+
+    if hash.size() != sampled.size { fail file.error(:changed) }
+    :read(Fingerprint { size: sampled.size, digest: hash.digest() })
   } catch error {
     :failed(error)
   }

@@ -1,5 +1,7 @@
 // These tests run the real main on a simulated machine.
 import json
+import sim
+import tasks
 import server/scenarios { CommandResult, run_command, write_file }
 
 const usual = "cam lidar --unit ms --tolerance 10ms --max-gap 150ms"
@@ -94,6 +96,58 @@ test "an unreadable file is reported, and the survey goes on" with scenarios {
     expect outcome.exit_code == 3 and outcome.stdout.contains("unreadable at 300.jpg")
     expect outcome.stderr
       == "stretches: couldn't read 1 file, starting with \"cam/300.jpg\": it's a folder\n"
+  })
+}
+
+// Returns each of the camera's rejected files, as in "0.jpg short".
+fn camera_rejects(outcome: CommandResult) -> List<Text> {
+  found = json.decode<json_report.Report>(outcome.stdout)
+  found.sensors[0].rejected.map(reject => "{reject.file} {reject.flaw.name}")
+}
+
+// Another program turns 100.jpg from a copy of the frame before into a copy of the frame after. It
+// is frozen both before and after, so only a reading that mixes the two could take it for sound.
+test "a file that changes while it's read is unreadable" with scenarios {
+  size = each(10, 4096, 4097, 100_000)
+  before = List.filled(size, u8('a'))
+  after = List.filled(size + each(-1, 0, 1), u8('b'))
+  scenarios.run(main, autostart: false, () => {
+    write_file("cam/0.jpg", before)
+    write_file("cam/200.jpg", after)
+    var times_unreadable = 0
+    for operation in 1..100 {
+      write_file("cam/100.jpg", before)
+      (outcome, change) = sim.pause_at_file_operation(
+        operation,
+        1m,
+        () => run_command("cam --unit ms --tolerance 0s --max-gap 1s --json"),
+        _ => {
+          _ = tasks.sleep(1s)  // so that the file's date changes
+          write_file("cam/100.jpg", after)
+        },
+      )
+
+      rejects = camera_rejects(outcome)
+      if outcome.exit_code == 3 {
+        times_unreadable += 1
+        expect rejects == ["100.jpg unreadable"]
+        reason = outcome.stderr.cut_text(`"cam/100.jpg": `).1
+
+        // `read_with` says that a file is busy if it shrinks.
+        expect reason == "it has changed since it was read\n"
+          or (after.size < size and reason == "it's busy\n")
+      } else {
+        expect outcome.exit_code == 0
+        expect rejects is ["0.jpg frozen", "100.jpg frozen"] | ["100.jpg frozen", "200.jpg frozen"]
+      }
+
+      if change is none {
+        expect times_unreadable > 0
+        return
+      }
+    }
+
+    panic("some file operations weren't tried")
   })
 }
 
