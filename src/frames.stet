@@ -87,6 +87,8 @@ pub fn sift(take captures: List<Capture>, standards: Standards) -> Sifted {
   claim every frame in result.sound { frame.contents.size >= standards.min_bytes }
   claim every frame in result.sound { (old captures).any(capture => is_from(frame, capture)) }
   claim result.sound.size + result.rejects.size == old captures.size
+  claim never panics
+  claim terminates
 
   // A file is kept if, and only if, it has no flaw.
   spec listed = old captures

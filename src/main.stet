@@ -66,6 +66,9 @@ fn open_folders(named: [cli.File]) -> List<io.Folder> {
 }
 
 fn main() -> u8 {
+  // The survey changes nothing in the folders, whatever the limits in package.stet allow.
+  claim never uses files except [files.read]
+
   given = cli.read<Options>("stretches") catch e { return cli.report(e) }
   exit = run(given) catch e {
     return match e {

@@ -61,6 +61,7 @@ pub fn latest_set(
 
   var set = before.map(position => position - 1)
   loop {
+    decreases set.sum(position => max(position + 1, 0))
     invariant is_before(set, before)
     invariant every other: FrameSet {
       if are_in_order(timelines)
@@ -117,6 +118,7 @@ pub fn latest_sets(timelines: [Timeline], tolerance: Span) -> List<FrameSet> {
   start = List.filled(timelines.size, -1)
   var sets = List<FrameSet>(), before = timelines.map(times => Int(times.size))
   while latest_set(timelines, start, before, tolerance) is some(set) {
+    decreases before[0]
     invariant every done in sets {
       is_matched(timelines, done, tolerance) and is_at_or_before(before, done)
     }

@@ -2,6 +2,7 @@
 import cli
 import time { NanoDuration }
 import ./frames { RunLength, Standards }
+import ./matching { Span }
 import ./stretches { Limits }
 import ./units { Unit }
 
@@ -30,6 +31,12 @@ pub Options is cli.Cli {
 }
 
 pub fn Options.limits(self) -> Limits {
+  // A span is within a limit just if it's within the time that the user gave.
+  claim every span: Span {
+    (span <= result.tolerance) == (span * @unit.nanoseconds <= @tolerance.ns)
+      and (span <= result.max_gap) == (span * @unit.nanoseconds <= @max_gap.ns)
+  }
+
   Limits { tolerance: @unit.limit(@tolerance.ns), max_gap: @unit.limit(@max_gap.ns) }
 }
 

@@ -37,6 +37,8 @@ spec fn Survey.time(self, set: Int, sensor: Int) -> Int {
 pub fn of(sensors: List<Sensor>, limits: Limits) -> Survey {
   require sensors.size > 0
   spec count = sensors.size
+  claim never panics
+  claim terminates
   claim result.sensors == sensors and result.endings.size == result.stretches.size
 
   // Each set has one sound frame of each sensor.
@@ -155,6 +157,8 @@ spec fn Survey.ticks_in(self, some_stretches: [Stretch], until: Int) -> Int {
 // Returns how long the stretches last in all. With a wide tolerance, neighbors can overlap.
 pub fn Survey.usable_time(self) -> Int {
   claim result == @ticks_in(@stretches, 1 << 63)
+  claim never panics
+  claim terminates
 
   var total = 0, counted_to = 0
   for at, stretch in @stretches {
