@@ -48,3 +48,46 @@ test "a failing disk never makes identical frames look different" {
     expect found.size + listing.errors.size == 3
   })
 }
+
+// A frame of 7s, which may have one other byte. Only a mark in the middle is in every sample.
+type Mark = unmarked | at_start | in_middle | at_end
+type Length = sampled_whole | just_over | long
+type Pictures = List<(Length, Mark)> where it.size <= 5
+
+fn picture(length: Length, mark: Mark) -> List<u8> {
+  size = match length {
+    :sampled_whole => sample_bytes
+    :just_over => sample_bytes + 1
+    :long => 2 * sample_bytes
+  }
+
+  var bytes = List.filled(size, u8(7))
+  match mark {
+    :unmarked => {}
+    :at_start => bytes[0] = 8
+    :in_middle => bytes[size / 2] = 8
+    :at_end => bytes[size - 1] = 8
+  }
+
+  bytes
+}
+
+test "files have the same fingerprint just if they have the same bytes" (pictures: Pictures) {
+  Fs.files["cam/calib.txt"] = []
+  for at, (length, mark) in pictures { Fs.files["cam/{at}"] = picture(length, mark) }
+
+  captures = listed().captures
+  expect captures.size == pictures.size and captures.all(capture => capture.contents is not none)
+  for a in captures {
+    for b in captures {
+      expect (a.contents == b.contents) == (pictures[a.time] == pictures[b.time])
+    }
+  }
+}
+
+test "frames that differ in the middle take one read each, even with the same header" {
+  Fs.files["cam/1"] = picture(:long, :unmarked)
+  Fs.files["cam/2"] = picture(:long, :in_middle)
+  expect listed().errors.is_empty()
+  expect Disk.read_at.calls.size + Disk.read_at_yielding.calls.size == 2
+}
