@@ -64,6 +64,21 @@ test "what counts as short or frozen can be set" with scenarios {
   })
 }
 
+test "by default, one byte is enough for a frame" with scenarios {
+  with_drive(() => {
+    write_file("cam/100.jpg", "x")
+    expect total(usual) == "1 stretch, 0.21s in all"
+  })
+}
+
+test "a folder with = in its name can have its own value" with scenarios {
+  with_drive(() => {
+    write_file("side=left/100.jpg", "abc")
+    expect total("{usual} side=left --min-bytes side=left=3") == "1 stretch, 0.01s in all"
+    expect total("{usual} side=left --min-bytes side=left=4") == "no usable stretches"
+  })
+}
+
 test "a sensor's own value overrides the general one, in either order" with scenarios {
   with_drive(() => {
     expect total("{usual} --min-bytes 10 --min-bytes lidar=1") == "1 stretch, 0.11s in all"
@@ -96,6 +111,17 @@ test "an unreadable file is reported, and the survey goes on" with scenarios {
     expect outcome.exit_code == 3 and outcome.stdout.contains("unreadable at 300.jpg")
     expect outcome.stderr
       == "stretches: couldn't read 1 file, starting with \"cam/300.jpg\": it's a folder\n"
+  })
+}
+
+test "any sensor's unreadable files exit with 3, even if there is no stretch" with scenarios {
+  with_drive(() => {
+    folder = each("cam", "lidar")
+    for name in ["300", "400"] { write_file("{folder}/{name}/inner", "") }
+    outcome = run_command("{usual} --tolerance {each("0s", "10ms")}")
+    expect outcome.exit_code == 3
+    expect outcome.stderr
+      == "stretches: couldn't read 2 files, starting with \"{folder}/300\": it's a folder\n"
   })
 }
 
@@ -159,6 +185,8 @@ test "mistakes exit with 2, and print no survey" with scenarios {
   with_drive(() => {
     expect run_command("{usual} radar") == refusal(`"radar": no such file or folder`)
     expect run_command("{usual} ./cam") == refusal("cam and ./cam are the same folder (see --help)")
+    expect run_command("{usual} lidar/")
+      == refusal("lidar and lidar/ are the same folder (see --help)")
     expect run_command("{usual} --max-gap=-1s")
       == refusal("--max-gap: can't be negative (see --help)")
     expect run_command("{usual} --frozen-run 1")
@@ -189,6 +217,65 @@ test "JSON has every set and every rejected file" with scenarios {
       `"sets":[["200.jpg","210.bin"]]}]}`,
     ]
     expect run_command("{usual} --json") == CommandResult { stdout: "{expected.join("")}\n" }
+  })
+}
+
+// Three sensors that agree at seven of the ticks up to 1300, with a different fault after each.
+fn record_every_ending() {
+  for tick in 0..=1300 by 100 {
+    if tick != 100 and tick != 1200 {
+      write_file("lidar/{tick + 2}.bin", "scan {if tick == 800 { 700 } else { tick }}")
+    }
+
+    write_file("cam/{tick}.jpg", "picture {tick}")
+    write_file("radar/{if tick == 500 { 530 } else { tick + 4 }}.bin", "echo {tick}")
+  }
+
+  write_file("radar/304.bin", "")
+  write_file("radar/calib.txt", "")
+  write_file("cam/1000.png", "another picture")
+  write_file("lidar/1202.bin/inner", "")
+}
+
+test "both reports say which sensor ended each stretch, and why" with scenarios {
+  scenarios.run(main, autostart: false, () => {
+    record_every_ending()
+    command = "cam lidar radar --unit us --tolerance 10us --max-gap 150us"
+    expect run_command(command).stdout == """
+      sensor  files  matched  unmatched  short  frozen  duplicate  unreadable  ignored
+      cam        15        7          6      0       0          2           0        0
+      lidar      13        7          3      0       2          0           1        0
+      radar      15        7          6      1       0          0           0        1
+
+      start   end     length  sets  ended by  why
+          0     4  0.000004s     1  lidar     frames missing
+        200   204  0.000004s     1  radar     short at 304.bin
+        400   404  0.000004s     1  radar     out of step
+        600   604  0.000004s     1  lidar     frozen at 702.bin
+        900   904  0.000004s     1  cam       duplicate at 1000.jpg
+       1100  1104  0.000004s     1  lidar     unreadable at 1202.bin
+       1300  1304  0.000004s     1  cam       no more frames (also silent: lidar, radar)
+
+      7 stretches, 0.000028s in all
+
+      """
+
+    found = json.decode<json_report.Report>(run_command("{command} --json").stdout)
+    expect found.unit == :us
+    expect found.sensors.map(sensor => (sensor.sound, sensor.ignored))
+      == [(13, 0), (10, 0), (13, 1)]
+    endings = found.stretches.map(stretch => stretch.ended_by)
+    expect endings.map(ending => "{ending.sensor} {ending.cause} {ending.file else "-"}") == [
+      "lidar missing -",
+      "radar short 304.bin",
+      "radar out_of_step -",
+      "lidar frozen 702.bin",
+      "cam duplicate 1000.jpg",
+      "lidar unreadable 1202.bin",
+      "cam stopped -",
+    ]
+    expect endings.map(ending => ending.also_silent.join(" "))
+      == ["", "", "", "", "", "", "lidar radar"]
   })
 }
 

@@ -76,6 +76,8 @@ fn sensor_name(folder: Str) -> Text {
   if trimmed.is_empty() { folder } else { trimmed }
 }
 
+expect sensor_name("/") == "/"
+
 // It has to begin with a letter, or it could be the fraction of a time.
 fn parse_extension(value: Str) -> Text? {
   extension = value.trim_prefix(".")

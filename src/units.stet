@@ -8,6 +8,9 @@ pub table Unit | nanoseconds: Int | places: Int {
   s            | 1_000_000_000    | 0
 }
 
+// The columns agree about how long a second is.
+expect Unit.all.all(unit => unit.nanoseconds * 10.pow(unit.places) == 1_000_000_000)
+
 // Converts a limit to this unit. Times differ by whole units, so rounding down loses nothing.
 pub fn Unit.limit(self, nanoseconds: Span) -> Span {
   claim every span: Span { (span <= result) == (span * @nanoseconds <= nanoseconds) }
