@@ -36,7 +36,6 @@ pub fn Track.new(times: Timeline, rejects: List<Reject>) -> Track {
   claim result.times == times and result.rejects == rejects
 
   var waits = List.filled_by(max(times.size - 1, 0), i => times[i + 1] - times[i])
-  prove waits == waits_of(times)
   waits.sort()
   usual_wait = if waits.is_empty() { 0 } else { waits[(waits.size - 1) / 2] }
   proof middle_is_median(waits_of(times), waits, usual_wait)
@@ -238,17 +237,8 @@ fn waits_after(tracks: List<Track>, last: FrameSet, next: FrameSet?, max_gap: Sp
 
   var waits = List<Wait>()
   for sensor, track in tracks {
-    invariant every wait in waits { gap.has_wait(wait) and wait.sensor < sensor }
-    invariant waits.all_distinct(wait => (wait.sensor, wait.position))
-    invariant every s in 0..sensor {
-      every p: Int {
-        if gap.has_frame(s, p) { waits.any(wait => wait.sensor == s and wait.position == p) }
-      }
-    }
-
     too_late = stretches.first_too_late(track.times, last[sensor], max_gap)
     end = if next is some(set) { min(too_late, set[sensor]) } else { too_late }
-    prove every p: Int { gap.has_frame(sensor, p) == (last[sensor] <= p < end) }
     for position in last[sensor]..end {
       invariant every wait in waits {
         gap.has_wait(wait)

@@ -119,7 +119,6 @@ pub fn sift(take captures: List<Capture>, standards: Standards) -> Sifted {
     if flaw_of(capture, captures, standards) is none { sound.any(frame => is_from(frame, capture)) }
   } by {
     spec kept = whole.map(frame => frame.capture())
-    prove kept.has(capture)
     if kept.find(capture) is some(at) { prove is_from(whole[at], capture) and sound.has(whole[at]) }
   }
 
@@ -129,7 +128,6 @@ pub fn sift(take captures: List<Capture>, standards: Standards) -> Sifted {
     }
   } by {
     spec kept = whole.map(frame => frame.capture())
-    prove kept.has(capture) == (first_flaw(capture, captures, standards.min_bytes) is none)
     if kept.find(capture) is some(at) {
       prove is_from(whole[at], capture) and not sound.has(whole[at])
     }
@@ -325,6 +323,5 @@ pub proof fn repeats_are_rejected(
   }
 
   capture = frame.capture()
-  prove captures.has(capture) and flaw_of(capture, captures, standards) is none
   repeat_is_separated(captures, standards.min_bytes, capture, repeat)
 }

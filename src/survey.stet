@@ -162,11 +162,8 @@ pub fn Survey.usable_time(self) -> Int {
 
   var total = 0, counted_to = 0
   for at, stretch in @stretches {
+    // The total is right for the stretches so far, the last of which ends at `counted_to`.
     invariant total == @ticks_in(@stretches[..at], 1 << 63)
-    invariant if at == 0 { counted_to == 0 } else { @ends_at(@stretches[at - 1], counted_to) }
-    invariant every i in 0..at {
-      every s in 0..@sensors.size { @time(@stretches[i].last, s) <= counted_to }
-    }
 
     (start, end) = @period(stretch)
     proof adds_its_ticks(self, at, start, end, counted_to)

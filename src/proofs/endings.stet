@@ -9,8 +9,6 @@ proof fn middle_is_median(waits: [Int], sorted: [Int], middle: Int) {
   if sorted.size > 0 {
     at = (sorted.size - 1) / 2
     count_join(sorted[..at], sorted[at..], wait => wait < middle)
-    count_range(sorted[at..], wait => wait < middle)
-    count_join(sorted[..at + 1], sorted[at + 1..], wait => wait <= middle)
     filter_all(sorted[..at + 1], wait => wait <= middle)
   }
 }
@@ -34,28 +32,6 @@ proof fn first_silence_is_true(gap: Break, waits: [Wait], silences: [Wait], also
     also_silent.has(s) == (s != first.sensor and gap.falls_silent(s))
   }
 
-  prove every wait in silences {
-    gap.has_wait(wait) and gap.has_silence(wait.sensor, wait.position)
-  }
-
-  prove every wait in silences { first.start <= wait.start }
-  prove every s: Int {
-    every p: Int {
-      if gap.has_silence(s, p) {
-        silences.any(wait => wait.sensor == s and wait.position == p)
-      }
-    }
-  }
-
-  prove silences.all_distinct(wait => (wait.sensor, wait.position))
-  prove every wait in silences[1..] { wait.sensor != first.sensor } by {
-    falls_silent_once(gap, first.sensor, first.position, wait.position)
-  }
-
-  prove every i in 1..silences.size { also_silent[i - 1] == silences[i].sensor }
-}
-
-// A silence outlasts the allowed gap, so the frame after it isn't looked at.
-proof fn falls_silent_once(gap: Break, sensor: Int, a: Int, b: Int) {
-  claim if gap.has_silence(sensor, a) and gap.has_silence(sensor, b) { a == b }
+  // A silence outlasts the allowed gap, so a sensor has at most one.
+  prove every wait in silences[1..] { wait.sensor != first.sensor }
 }

@@ -9,8 +9,6 @@ proof fn order_is_ignored(a: [Capture], b: [Capture], standards: Standards) {
 
   min_bytes = standards.min_bytes
   prove every c in a + b { first_flaw(c, a, min_bytes) == first_flaw(c, b, min_bytes) }
-  filter_same(b, c => first_flaw(c, a, min_bytes) is none, c => first_flaw(c, b, min_bytes) is none)
-  permutation_filter(a, b, c => first_flaw(c, a, min_bytes) is none)
   prove every c in a {
     run_length(c, whole_among(a, min_bytes)) == run_length(c, whole_among(b, min_bytes))
   } by {
@@ -37,10 +35,6 @@ proof fn twins_are_neighbors(captures: [Capture], at: Int) {
   claim (captures.count(other => other.time == time) > 1)
     == ((at > 0 and captures[at - 1].time == time)
       or (at + 1 < captures.size and captures[at + 1].time == time))
-
-  prove captures == captures[..at] + [captures[at]] + captures[at + 1..]
-  count_range(captures[..at], other => other.time == time)
-  count_range(captures[at + 1..], other => other.time == time)
 }
 
 // If `start..end` is a run that can't be made longer, it's the run of each file in it.
@@ -55,10 +49,6 @@ proof fn run_is_counted(whole: [Capture], start: Int, end: Int, at: Int) {
   require end == whole.size or whole[end].contents != whole[at].contents
   claim run_length(whole[at], whole) == end - start
 
-  prove every i in 0..whole.size {
-    is_unchanged_until(whole[at], whole[i].time, whole) == (start <= i < end)
-  }
-
   capture = whole[at]
   count_is_width(whole, start, end, other => is_unchanged_until(capture, other.time, whole))
 }
@@ -72,10 +62,6 @@ proof fn count_is_width(captures: [Capture], start: Int, end: Int, f: fn(Capture
 proof fn two_are_counted(captures: [Capture], i: Int, j: Int, f: fn(Capture) -> Bool) {
   require 0 <= i < j < captures.size, f(captures[i]), f(captures[j])
   claim captures.count(f) >= 2
-
-  count_join(captures[..j], captures[j..], f)
-  count_range(captures[..j], f)
-  count_range(captures[j..], f)
 }
 
 proof fn unique_is_sound(captures: [Capture], at: Int, standards: Standards) {
@@ -93,14 +79,9 @@ proof fn unique_is_sound(captures: [Capture], at: Int, standards: Standards) {
   claim flaw_of(captures[at], captures, standards) is none
 
   min_bytes = standards.min_bytes
-  prove every i in 0..captures.size { first_flaw(captures[i], captures, min_bytes) is none } by {
-    time = captures[i].time
-    count_is_width(captures, i, i + 1, other => other.time == time)
-  }
+  prove every i in 0..captures.size { first_flaw(captures[i], captures, min_bytes) is none }
 
   filter_all(captures, c => first_flaw(c, captures, min_bytes) is none)
-  capture = captures[at]
-  count_is_width(captures, at, at + 1, other => is_unchanged_until(capture, other.time, captures))
 }
 
 proof fn repeat_is_separated(
@@ -128,24 +109,11 @@ proof fn repeat_is_separated(
     pair_is_counted(captures, capture, other, each => each.time == capture.time)
   }
 
-  prove every other in captures {
-    if other.time == repeat.time { other == repeat }
-  } by {
-    pair_is_counted(captures, repeat, other, each => each.time == repeat.time)
-  }
-
-  prove whole.has(capture) and whole.has(repeat)
-  prove is_unchanged_until(capture, capture.time, whole)
   pair_is_counted(whole, capture, repeat, other => is_unchanged_until(capture, other.time, whole))
-  prove not is_unchanged_until(capture, repeat.time, whole)
 }
 
 proof fn pair_is_counted(captures: [Capture], a: Capture, b: Capture, f: fn(Capture) -> Bool) {
   claim if captures.has(a) and captures.has(b) and a != b and f(a) and f(b) {
     captures.count(f) >= 2
-  }
-
-  if captures.find(a) is some(i) and captures.find(b) is some(j) and i != j and f(a) and f(b) {
-    two_are_counted(captures, min(i, j), max(i, j), f)
   }
 }

@@ -27,29 +27,6 @@ proof fn adds_its_ticks(survey: Survey, at: Int, start: Int, end: Int, counted_t
 
   earlier = all[..at]
   so_far = all[..at + 1]
-  prove every s in 0..survey.sensors.size {
-    survey.time(all[at].first, s) <= survey.time(all[at].last, s)
-  }
-
-  prove 0 <= start <= end < 1 << 63
-  if at > 0 {
-    prove every s in 0..survey.sensors.size {
-      survey.time(all[at - 1].first, s) <= survey.time(all[at].first, s)
-    }
-
-    prove every s in 0..survey.sensors.size {
-      survey.time(all[at - 1].last, s) <= survey.time(all[at].last, s)
-    }
-  }
-
-  prove counted_to <= end
-  prove every tick in 0..1 << 63 { survey.is_during(all[at], tick) == (start <= tick < end) }
-  prove every tick in start..counted_to { at > 0 and survey.is_during(earlier[at - 1], tick) }
-  prove every tick in counted_to..1 << 63 {
-    not earlier.any(stretch => survey.is_during(stretch, tick))
-  }
-
-  prove so_far == earlier + [all[at]]
   count_grows(
     1 << 63,
     max(start, counted_to),
