@@ -43,23 +43,46 @@ Four hours of four sensors, in 1.3 million small files that were cached, took 6 
 on four cores. It reads 4 KB of each file, and the rest only if another file looks the same.
 
 ## What's proved
-Given each sensor's sound frames and the two limits:
-- No frame is used in two sets. Every set has a frame of each sensor, and spans at most the
+Of a name:
+- It has a time just if it's a whole number below 2^63 with an allowed extension, and that time is
+  exactly the number.
+
+Given a sensor's files, each with its time and its size and fingerprint, in any order:
+- A file is kept as sound just if it's readable, long enough, alone at its time, and not in a
+  frozen run of equal fingerprints. Every other file is rejected, with the first flaw that it has.
+- So a sensor whose files are all readable, long enough and different, at different times, loses
+  none.
+
+Given each sensor's sound frames and rejected files, and the two limits:
+- No frame is used in two sets. Every set has a sound frame of each sensor, and spans at most the
   tolerance.
 - Within a stretch, no sensor goes longer than the allowed gap from one set to the next.
 - No other matching that keeps the frames in order has more sets, and every set is in one stretch.
 - A stretch ends only when no set of later frames could follow its last one in time.
+- A stretch's start and end are the times of its earliest and latest frames. The total is exactly
+  the time that's in at least one stretch.
+- If any sensors fell silent in the allowed gap after a stretch, and before the next one, the first
+  is blamed. The others, and only they, are listed as also silent. To fall silent is to leave no
+  sound frame for longer than the allowed gap.
+- A cause is true of the blamed sensor, after a sound frame in that gap: the rejected file is the
+  next that it wrote, or it wrote nothing for longer than the allowed gap or 1.5 times its median
+  wait, or it wrote nothing for the allowed gap and no sound frame ever again. Of `out of step`,
+  all that's proved is that no sensor fell silent.
 
-And of the steps before that:
-- If a name is given a time, that time is exactly the number before its first dot.
-- Converting a limit to the names' unit doesn't change which spans are within it.
-- No file below the minimum size, and no unreadable one, is kept as sound.
-- The step that removes frozen runs keeps no frame of a run of equal fingerprints.
+And also:
+- Converting the limits to the names' unit doesn't change which spans are within them.
+- Sifting, matching, blaming and adding up always end, and never panic or overflow.
+- The program only reads files. The compiler checks that.
 
 ## What's only tested, or checked as it runs
-- Tested: which names are frames, that good frames aren't rejected, fingerprinting the files (by
-  SHA-256), the options and units, handing each step's results to the next, and both reports.
-- Tested: which sensor is blamed. `out of step` is a best guess, most of all with two sensors.
-- Checked as it runs: the program can only read, and only in the folders that it's given.
+- Tested: which sensor is blamed if none fell silent, against a plain model of the rules in
+  NOTES.md and on drives with one planted fault. `out of step` is a best guess, most of all with two
+  sensors. If two sensors fail close together, the blamed one may not be the one that cost the set.
+- Tested: listing the folders, that files have equal fingerprints (by SHA-256) just if they're
+  identical, and that a file which changes while it's read is unreadable. A change that keeps the
+  file's size and date may be missed.
+- Tested: reading the options, the size of each unit, handing the listings to the proved steps,
+  writing their answers into both reports, and the exit codes.
+- Checked as it runs: the program reads only in the folders that it's given.
 
 It doesn't decode frames, so a full-sized file that holds garbage passes as sound.
