@@ -97,6 +97,16 @@ test "an extension tells frames from their sidecars" with scenarios {
   })
 }
 
+test "a sidecar beside one frame of a freeze doesn't hide the freeze" with scenarios {
+  with_drive(() => {
+    write_file("cam/100.jpg", "picture 0")
+    write_file("cam/0.txt", "a label")
+    expect camera_rejects(run_command("{usual} --json"))
+      == ["0.jpg duplicate", "0.txt duplicate", "100.jpg frozen"]
+    expect total(usual) == "1 stretch, 0.01s in all"
+  })
+}
+
 test "a drive with no stretch exits with 1" with scenarios {
   with_drive(() => {
     outcome = run_command("{usual} --tolerance 9.999999ms")
