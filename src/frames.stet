@@ -267,7 +267,7 @@ fn find_frozen(frames: [Frame], frozen_run: RunLength) -> List<Bool> {
   frozen
 }
 
-// The next three say what harm can't happen, without using the rules in `flaw_of`.
+// The next four say what harm can't happen, without using the rules in `flaw_of`.
 
 // A sensor that works loses nothing.
 pub proof fn good_files_are_kept(captures: List<Capture>, standards: Standards) {
@@ -314,7 +314,6 @@ pub proof fn repeats_are_rejected(
 ) {
   require standards.frozen_run == 2, sift(captures, standards).sound.has(frame)
   require captures.has(repeat), repeat.contents == frame.contents, repeat.time != frame.time
-  require captures.count(other => other.time == repeat.time) == 1
   claim any between in captures {
     min(frame.time, repeat.time) < between.time < max(frame.time, repeat.time)
       and between.contents is some(contents)
@@ -324,4 +323,26 @@ pub proof fn repeats_are_rejected(
 
   capture = frame.capture()
   repeat_is_separated(captures, standards.min_bytes, capture, repeat)
+}
+
+// The same goes for any run length, and whatever other files share the frames' times. If a picture
+// is there whenever a full-sized file was written in `from..=to`, only a short run of it is sound.
+pub proof fn long_freezes_are_rejected(
+  captures: List<Capture>,
+  standards: Standards,
+  frame: Frame,
+  from: Int,
+  to: Int,
+) {
+  require sift(captures, standards).sound.has(frame), from <= frame.time <= to
+  require every file in captures {
+    if from <= file.time <= to
+        and file.contents is some(held)
+        and held.size >= standards.min_bytes {
+      captures.any(other => other.time == file.time and other.contents == frame.contents)
+    }
+  }
+
+  claim captures.count(file => from <= file.time <= to and file.contents == frame.contents)
+    < standards.frozen_run
 }
