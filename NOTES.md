@@ -30,7 +30,8 @@
   tolerance two stretches can overlap, and the total counts that time once.
 - Of several frames within the tolerance, a set takes the latest that keeps its stretch going and
   costs no later set. That needn't be the nearest.
-- Identical means byte for byte. A short, duplicate or unreadable file doesn't interrupt a run.
+- Identical means byte for byte. A short, duplicate or unreadable file doesn't interrupt a run,
+  and a duplicate that's identical to the run's frames counts toward its length.
 - A file has one flaw: the first of unreadable, short, duplicate and frozen that applies.
 - A file whose size or date changes while it's sampled or read in full counts as unreadable. So
   does one whose size or sample changes between those two reads.

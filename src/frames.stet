@@ -52,7 +52,7 @@ spec fn is_from(frame: Frame, capture: Capture) -> Bool {
 spec fn flaw_of(capture: Capture, captures: [Capture], standards: Standards) -> Flaw? {
   if first_flaw(capture, captures, standards.min_bytes) is some(flaw) { return flaw }
   whole = whole_among(captures, standards.min_bytes)
-  if run_length(capture, whole) >= standards.frozen_run { :frozen } else { none }
+  if run_length(capture, captures, whole) >= standards.frozen_run { :frozen } else { none }
 }
 
 // A file is whole if it has none of these flaws.
@@ -66,9 +66,13 @@ spec fn whole_among(captures: [Capture], min_bytes: Int) -> [Capture] {
   captures.filter(capture => first_flaw(capture, captures, min_bytes) is none)
 }
 
-// A file's run is the whole files that no different contents separate from it in time.
-spec fn run_length(capture: Capture, whole: [Capture]) -> Int {
-  whole.count(other => is_unchanged_until(capture, other.time, whole))
+// A file's run is its copies, whole or not, that no different whole file separates from it in time.
+spec fn run_length(capture: Capture, captures: [Capture], whole: [Capture]) -> Int {
+  captures.count(other => is_in_run(capture, other, whole))
+}
+
+spec fn is_in_run(capture: Capture, other: Capture, whole: [Capture]) -> Bool {
+  other.contents == capture.contents and is_unchanged_until(capture, other.time, whole)
 }
 
 spec fn is_unchanged_until(capture: Capture, time: Int, whole: [Capture]) -> Bool {
@@ -81,8 +85,8 @@ spec fn is_unchanged_until(capture: Capture, time: Int, whole: [Capture]) -> Boo
 
 spec fn Frame.capture(self) -> Capture { Capture { name: @name, time: @time, contents: @contents } }
 
-// Runs are looked for among the files that have no other flaw, so that a short file in the middle
-// of a freeze doesn't hide it.
+// Only a file with no other flaw can end a run, so that a short file in the middle of a freeze
+// doesn't hide it. But every copy counts toward a run, so that a sidecar doesn't hide it either.
 pub fn sift(take captures: List<Capture>, standards: Standards) -> Sifted {
   claim every frame in result.sound { frame.contents.size >= standards.min_bytes }
   claim every frame in result.sound { (old captures).any(capture => is_from(frame, capture)) }
@@ -114,7 +118,7 @@ pub fn sift(take captures: List<Capture>, standards: Standards) -> Sifted {
   proof order_is_ignored(listed, captures, standards)
   var rejects = List<Reject>()
   whole = whole_frames(captures, standards.min_bytes, edit rejects)
-  sound = live_frames(whole, standards.frozen_run, edit rejects)
+  sound = live_frames(whole, captures, standards.frozen_run, edit rejects)
   prove every capture in captures {
     if flaw_of(capture, captures, standards) is none { sound.any(frame => is_from(frame, capture)) }
   } by {
@@ -179,31 +183,21 @@ fn whole_frames(captures: [Capture], min_bytes: Size, edit rejects: List<Reject>
   whole
 }
 
-// The frames at `start..end` all have the same contents.
-spec fn is_run(frames: [Frame], start: Int, end: Int) -> Bool {
-  0 <= start < end <= frames.size
-    and every i in start..end { frames[i].contents == frames[start].contents }
-}
-
 // Returns the frames that aren't in a frozen run, and rejects the rest.
-fn live_frames(frames: [Frame], frozen_run: RunLength, edit rejects: List<Reject>) -> List<Frame> {
-  proved require are_in_order(frames)
+fn live_frames(
+  frames: [Frame],
+  captures: [Capture],
+  frozen_run: RunLength,
+  edit rejects: List<Reject>,
+) -> List<Frame> {
+  proved require are_in_order(frames) and are_sorted(captures)
   claim are_in_order(result)
   claim every frame in result { frames.has(frame) }
   claim result.size + rejects.size == frames.size + old rejects.size
-  claim every start in 0..frames.size {
-    every end in start + frozen_run..=frames.size {
-      if is_run(frames, start, end) {
-        every frame in result {
-          not (frames[start].time <= frame.time <= frames[end - 1].time)
-        }
-      }
-    }
-  }
 
   spec whole = frames.map(frame => frame.capture())
   claim every frame in frames {
-    result.has(frame) == (run_length(frame.capture(), whole) < frozen_run)
+    result.has(frame) == (run_length(frame.capture(), captures, whole) < frozen_run)
   }
 
   claim every frame in frames {
@@ -215,11 +209,11 @@ fn live_frames(frames: [Frame], frozen_run: RunLength, edit rejects: List<Reject
     (old rejects).has(reject)
       or frames.any(
         frame => is_reject_of(reject, frame.capture(), :frozen)
-          and run_length(frame.capture(), whole) >= frozen_run
+          and run_length(frame.capture(), captures, whole) >= frozen_run
       )
   }
 
-  frozen = find_frozen(frames, frozen_run)
+  frozen = find_frozen(frames, captures, frozen_run)
   var live = List<Frame>()
   for at, frame in frames {
     if frozen[at] {
@@ -232,18 +226,13 @@ fn live_frames(frames: [Frame], frozen_run: RunLength, edit rejects: List<Reject
   live
 }
 
-// Returns, for each frame, whether it's one of `frozen_run` or more identical frames in a row.
-fn find_frozen(frames: [Frame], frozen_run: RunLength) -> List<Bool> {
-  proved require are_in_order(frames)
+// Returns, for each frame, whether it's one of `frozen_run` or more identical files in a row.
+fn find_frozen(frames: [Frame], captures: [Capture], frozen_run: RunLength) -> List<Bool> {
+  proved require are_in_order(frames) and are_sorted(captures)
   spec whole = frames.map(frame => frame.capture())
   claim result.size == frames.size
-  claim every i in 0..frames.size { result[i] == (run_length(whole[i], whole) >= frozen_run) }
-  claim every start in 0..frames.size {
-    every end in start + frozen_run..=frames.size {
-      if is_run(frames, start, end) {
-        every i in start..end { result[i] }
-      }
-    }
+  claim every i in 0..frames.size {
+    result[i] == (run_length(whole[i], captures, whole) >= frozen_run)
   }
 
   var frozen = List<Bool>()
@@ -257,11 +246,15 @@ fn find_frozen(frames: [Frame], frozen_run: RunLength) -> List<Bool> {
     var end = start + 1
     while end < frames.size and frames[end].contents == frames[start].contents { end += 1 }
 
-    prove every i in start..end { run_length(whole[i], whole) == end - start } by {
-      run_is_counted(whole, start, end, i)
+    // The run is the copies among all the files between the different frames on either side.
+    from = captures.partition_point(file => start > 0 and file.time <= frames[start - 1].time)
+    to = captures.partition_point(file => end == frames.size or file.time < frames[end].time)
+    length = captures[from..to].count(file => file.contents == frames[start].contents)
+    prove every i in start..end { run_length(whole[i], captures, whole) == length } by {
+      run_is_counted(captures, whole, start, end, whole[i], from, to)
     }
 
-    frozen.grow_to(end, end - start >= frozen_run)
+    frozen.grow_to(end, length >= frozen_run)
   }
 
   frozen
@@ -345,4 +338,6 @@ pub proof fn long_freezes_are_rejected(
 
   claim captures.count(file => from <= file.time <= to and file.contents == frame.contents)
     < standards.frozen_run
+
+  range_is_in_run(captures, standards.min_bytes, frame.capture(), from, to)
 }

@@ -47,7 +47,14 @@ test "runs go by time, and not by the order of the listing" {
 }
 
 test "files that share a time are both rejected" {
-  expect flaws_of([(1, :a), (1, :b), (2, :a)], 2) == [:duplicate, :duplicate, none]
+  expect flaws_of([(1, :a), (1, :b), (2, :a)], 3) == [:duplicate, :duplicate, none]
+}
+
+test "a duplicate counts toward a run, unless a different picture comes between" {
+  expect flaws_of([(1, :a), (1, :b), (2, :a)], 2) == [:duplicate, :duplicate, :frozen]
+  expect flaws_of([(1, :a), (2, :a), (2, :b), (3, :a)], 3)
+    == [:frozen, :duplicate, :duplicate, :frozen]
+  expect flaws_of([(1, :a), (1, :stub), (2, :b), (3, :a)], 2) == [:duplicate, :short, none, none]
 }
 
 type SmallTime = Int where 0 <= it <= 20
@@ -62,11 +69,12 @@ test "sifting agrees with a plain model" (files: List<(SmallTime, Holding)>, fro
     if holding == :stub { return some(Flaw.short) }
     if not whole.has((time, holding)) { return some(Flaw.duplicate) }
 
-    // Its run is the files that no different picture separates from it.
-    run_length = whole.count(
-      ((other, _)) => whole.all(
-        between => between.1 == holding or not (min(time, other) <= between.0 <= max(time, other))
-      )
+    // Its run is its copies that no different picture separates from it.
+    run_length = files.count(
+      ((other, held)) => held == holding
+        and whole.all(
+          between => between.1 == holding or not (min(time, other) <= between.0 <= max(time, other))
+        )
     )
     if run_length >= frozen_run { some(Flaw.frozen) } else { none }
   })

@@ -10,20 +10,26 @@ proof fn order_is_ignored(a: [Capture], b: [Capture], standards: Standards) {
   min_bytes = standards.min_bytes
   prove every c in a + b { first_flaw(c, a, min_bytes) == first_flaw(c, b, min_bytes) }
   prove every c in a {
-    run_length(c, whole_among(a, min_bytes)) == run_length(c, whole_among(b, min_bytes))
+    run_length(c, a, whole_among(a, min_bytes)) == run_length(c, b, whole_among(b, min_bytes))
   } by {
-    runs_ignore_order(c, whole_among(a, min_bytes), whole_among(b, min_bytes))
+    runs_ignore_order(c, a, b, whole_among(a, min_bytes), whole_among(b, min_bytes))
   }
 }
 
-proof fn runs_ignore_order(capture: Capture, a: [Capture], b: [Capture]) {
-  require is_permutation(a, b)
-  claim run_length(capture, a) == run_length(capture, b)
+proof fn runs_ignore_order(
+  capture: Capture,
+  a: [Capture],
+  b: [Capture],
+  whole_a: [Capture],
+  whole_b: [Capture],
+) {
+  require is_permutation(a, b), is_permutation(whole_a, whole_b)
+  claim run_length(capture, a, whole_a) == run_length(capture, b, whole_b)
 
   count_same(
     b,
-    other => is_unchanged_until(capture, other.time, a),
-    other => is_unchanged_until(capture, other.time, b),
+    other => is_in_run(capture, other, whole_a),
+    other => is_in_run(capture, other, whole_b),
   )
 }
 
@@ -37,26 +43,59 @@ proof fn twins_are_neighbors(captures: [Capture], at: Int) {
       or (at + 1 < captures.size and captures[at + 1].time == time))
 }
 
-// If `start..end` is a run that can't be made longer, it's the run of each file in it.
-proof fn run_is_counted(whole: [Capture], start: Int, end: Int, at: Int) {
-  require 0 <= start <= at < end <= whole.size
+// If the whole files at `start..end` are alike, and those beside them differ, then their run is
+// their copies in `captures[from..to]`, which are the files between those two.
+proof fn run_is_counted(
+  captures: [Capture],
+  whole: [Capture],
+  start: Int,
+  end: Int,
+  capture: Capture,
+  from: Int,
+  to: Int,
+) {
+  require 0 <= start < end <= whole.size, 0 <= from <= to <= captures.size
+  require whole[start].time <= capture.time <= whole[end - 1].time
   require every j in 0..whole.size {
     every i in 0..j { whole[i].time < whole[j].time }
   }
 
-  require every i in start..end { whole[i].contents == whole[at].contents }
-  require start == 0 or whole[start - 1].contents != whole[at].contents
-  require end == whole.size or whole[end].contents != whole[at].contents
-  claim run_length(whole[at], whole) == end - start
+  require every i in start..end { whole[i].contents == capture.contents }
+  require start == 0 or whole[start - 1].contents != capture.contents
+  require end == whole.size or whole[end].contents != capture.contents
+  require every i, file in captures {
+    (from <= i < to)
+      == ((start == 0 or whole[start - 1].time < file.time)
+        and (end == whole.size or file.time < whole[end].time))
+  }
 
-  capture = whole[at]
-  count_is_width(whole, start, end, other => is_unchanged_until(capture, other.time, whole))
+  claim run_length(capture, captures, whole)
+    == captures[from..to].count(file => file.contents == capture.contents)
+
+  prove every i, file in captures {
+    is_unchanged_until(capture, file.time, whole) == (from <= i < to)
+  }
+
+  count_is_within(captures, from, to, file => is_in_run(capture, file, whole))
+  count_same(
+    captures[from..to],
+    file => is_in_run(capture, file, whole),
+    file => file.contents == capture.contents,
+  )
 }
 
-proof fn count_is_width(captures: [Capture], start: Int, end: Int, f: fn(Capture) -> Bool) {
-  require 0 <= start <= end
-  require every i in 0..captures.size { f(captures[i]) == (start <= i < end) }
-  claim captures.count(f) == min(end, captures.size) - min(start, captures.size)
+proof fn count_is_within(captures: [Capture], from: Int, to: Int, f: fn(Capture) -> Bool) {
+  require 0 <= from <= to <= captures.size
+  require every i in 0..captures.size {
+    if f(captures[i]) { from <= i < to }
+  }
+
+  claim captures.count(f) == captures[from..to].count(f)
+
+  count_join(captures[..from], captures[from..to], f)
+  count_join(captures[..to], captures[to..], f)
+  count_range(captures[..from], f)
+  count_range(captures[to..], f)
 }
 
 proof fn two_are_counted(captures: [Capture], i: Int, j: Int, f: fn(Capture) -> Bool) {
@@ -93,9 +132,9 @@ proof fn repeat_is_separated(
   whole = whole_among(captures, min_bytes)
 
   require captures.has(capture), first_flaw(capture, captures, min_bytes) is none
-  require captures.has(repeat), first_flaw(repeat, captures, min_bytes) is none
+  require captures.has(repeat)
   require repeat.contents == capture.contents, repeat.time != capture.time
-  require run_length(capture, whole) < 2
+  require run_length(capture, captures, whole) < 2
 
   claim any between in captures {
     min(capture.time, repeat.time) < between.time < max(capture.time, repeat.time)
@@ -103,13 +142,43 @@ proof fn repeat_is_separated(
       and first_flaw(between, captures, min_bytes) is none
   }
 
-  prove every other in captures {
-    if other.time == capture.time { other == capture }
-  } by {
-    pair_is_counted(captures, capture, other, each => each.time == capture.time)
+  whole_files_are_alone(captures, min_bytes)
+  pair_is_counted(captures, capture, repeat, other => is_in_run(capture, other, whole))
+}
+
+proof fn range_is_in_run(
+  captures: [Capture],
+  min_bytes: Int,
+  capture: Capture,
+  from: Int,
+  to: Int,
+) {
+  whole = whole_among(captures, min_bytes)
+
+  require from <= capture.time <= to
+  require every file in whole {
+    if from <= file.time <= to {
+      captures.any(other => other.time == file.time and other.contents == capture.contents)
+    }
   }
 
-  pair_is_counted(whole, capture, repeat, other => is_unchanged_until(capture, other.time, whole))
+  claim captures.count(file => from <= file.time <= to and file.contents == capture.contents)
+    <= run_length(capture, captures, whole)
+
+  whole_files_are_alone(captures, min_bytes)
+  prove every file in whole {
+    if from <= file.time <= to { file.contents == capture.contents }
+  }
+}
+
+proof fn whole_files_are_alone(captures: [Capture], min_bytes: Int) {
+  claim every file in whole_among(captures, min_bytes) {
+    every other in captures {
+      if other.time == file.time { other == file }
+    }
+  } by {
+    pair_is_counted(captures, file, other, each => each.time == file.time)
+  }
 }
 
 proof fn pair_is_counted(captures: [Capture], a: Capture, b: Capture, f: fn(Capture) -> Bool) {
