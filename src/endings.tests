@@ -61,10 +61,16 @@ test "a loss that costs nothing doesn't take the blame" {
   expect first_ending([steady(50, 450, 450), steady(100), jumping(20)]) == ending(2, :out_of_step)
 }
 
-// Both follow the rules in NOTES.md, which asks whether they should. Sensor 1 cost the set at 500.
-test "if two sensors fail close together, the blamed one may not have cost the set" {
-  expect first_ending([steady(100), steady(25, 500, 500), steady(50, 450, 450)])
-    == ending(2, :missing)
+test "a loss that no set needed doesn't take the blame from one that cost the set" {
+  camera = steady(25, 500, 500)
+  radar = steady(50, 450, 450, each([], [short_file(450)]))
+  expect first_ending([steady(100), camera, radar]) == ending(1, :missing)
+  expect first_ending([steady(100), camera, radar, camera]) == ending(1, :missing)
+  expect first_ending([steady(20, 500, 500), radar]) == ending(0, :missing)
+}
+
+// NOTES.md asks whether this should be so. Sensor 1 cost the set at 500.
+test "a silence takes the blame from a loss just before it" {
   expect first_ending([steady(100, 600, 800), steady(25, 500, 500)]) == ending(0, :missing)
 }
 
