@@ -144,6 +144,69 @@ test "if one sensor fails, it's blamed for what it did, and no healthy one is na
   expect first_ending(tracks) == ending(culprit, cause)
 }
 
+// A steady sensor, and what became of each of its first frames after 400.
+table Pace | period: Int {
+  fastest  | 20
+  fast     | 25
+  slow     | 50
+  slowest  | 100
+}
+
+type Fate = kept | dropped | cut_short
+data Flaky { pace: Pace, fates: [Fate; 6] }
+type FlakyDrive = List<Flaky> where 2 <= it.size <= 4
+
+fn Flaky.track(self) -> Track {
+  var times = List<Time>(), rejects = List<Reject>()
+  for time in steady(@pace.period).times {
+    match @fates.get((time - 400) / @pace.period - 1) else :kept {
+      :kept => times.push(time)
+      :dropped => {}
+      :cut_short => rejects.push(short_file(time))
+    }
+  }
+
+  Track(times, rejects)
+}
+
+// Whether a set would have followed `last`, if the sensors in `mended` had lost nothing.
+fn would_go_on(drive: [Flaky], mended: [Int], last: FrameSet, limits: Limits) -> Bool {
+  in_time = List.filled_by(drive.size, s => {
+    real = drive[s].track().times
+    times = if mended.has(s) { steady(drive[s].pace.period).times } else { real }
+    times.filter(time => 0 < time - real[last[s]] <= limits.max_gap)
+  })
+
+  not possible_sets(in_time, limits.tolerance).is_empty()
+}
+
+// This knows what was really lost, and none of the rules for blame.
+test "mending the blamed sensor helps, by itself or with others" (drive: FlakyDrive) {
+  limits = Limits { tolerance: each(0, 5, 20), max_gap: each(100, 150) }
+  tracks = drive.map(sensor => sensor.track())
+  timelines = tracks.map(track => track.times)
+  sets = stretches.choose_sets(timelines, limits)
+  var groups: List<List<Int>> = [[]]
+  for sensor in 0..drive.size { groups += groups.map(group => group + [sensor]) }
+
+  for stretch in stretches.split(timelines, sets, limits) {
+    last = sets[stretch.last]
+    blamed = explain(tracks, last, sets.get(stretch.last + 1), limits).sensor
+
+    // No stretch can outlast a silence, whatever is mended.
+    times = timelines[blamed]
+    falls_silent = times.any(
+      start => 0 <= start - times[last[blamed]] <= limits.max_gap
+        and not times.any(time => 0 < time - start <= limits.max_gap)
+    )
+    expect falls_silent
+      or groups.any(
+        others => would_go_on(drive, others + [blamed], last, limits)
+          and not would_go_on(drive, others, last, limits)
+      )
+  }
+}
+
 // Drives that mostly keep a rhythm, so that many stretches end with no sensor silent.
 type Mishap = skipped | rejected | stray_reject | late | shifted
 type Tick = Int where 0 <= it <= 9
