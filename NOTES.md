@@ -1,11 +1,9 @@
 # Notes
 
 ## Open questions about the spec
-- **If two sensors fail close together, should the blame go to the one that cost the set?** Today
-  it goes by the order under "Other rules", so it can name a real fault that didn't end the
-  stretch, and leave out the one that did. Say that a camera drops its frame at 500, and so ends a
-  stretch at 400. A radar is blamed if it dropped a frame at 450 that no set needed, and a lidar is
-  blamed if it fell silent after a good frame at 500.
+- **Should a silence take the blame from a loss just before it?** Today it does, since no stretch
+  could outlast it. Say that a camera drops its frame at 500, and so ends a stretch at 400. A lidar
+  that fell silent after a good frame at 500 is blamed, and the camera isn't named.
 - **Is the first frame of a frozen run good?** It may be, but the spec rejects "runs", so all of
   the run is rejected, and two identical frames are a run unless `--frozen-run` says more.
 - **What is a gap measured between?** Between a sensor's frames in two neighboring sets, for every
@@ -41,9 +39,13 @@
 - A sensor is called by its folder, as that was typed, without a slash at the end.
 - The blame for a stretch's end looks at the allowed gap after its last set, and goes to:
   1. the first sensor to begin a silence that's longer than that gap, or never ends; or else
-  2. the first to lose a frame (a rejected file, or a wait of over 1.5 times its median), if the
-     sensors that lost none still agreed; or else
+  2. the first to lose a frame (a rejected file, or a wait of over 1.5 times its median) that isn't
+     cleared, if the sensors that lost none still agreed; or else
   3. a sensor without which the others agreed, as out of step. If there are several, or none, it's
      the one whose wait strayed furthest from its median.
 - There, "first" goes by the sensor's last sound frame before the fault. A tie goes to the earlier
   wait, and then to the folder that was given first. Waits within the next stretch don't count.
+- A sensor is cleared if a set would have followed had the others that aren't cleared lost nothing.
+  The last to lose a frame is tried first. A lost frame was due at a rejected file's time, or at
+  even steps through the wait, as near to the median as fit. The cause is the blamed sensor's first
+  loss, even if it was a later one that cost the set.

@@ -76,8 +76,9 @@ And also:
 
 ## What's only tested, or checked as it runs
 - Tested: which sensor is blamed if none fell silent, against a plain model of the rules in
-  NOTES.md and on drives with one planted fault. `out of step` is a best guess, most of all with two
-  sensors. If two sensors fail close together, the blamed one may not be the one that cost the set.
+  NOTES.md, on drives with one planted fault, and on steady drives where any sensor loses frames,
+  in which mending the blamed one has to help. With a sensor that's out of step or writes in bursts,
+  the blame is a best guess, most of all with two sensors.
 - Tested: listing the folders, that files have equal fingerprints (by SHA-256) just if they're
   identical, and that a file which changes while it's read is unreadable. A change that keeps the
   file's size and date may be missed.

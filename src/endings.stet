@@ -18,6 +18,7 @@ pub data Ending { sensor: Int, cause: Cause, also_silent: List<Int> }
 pub type Track { pub readonly times: Timeline, pub readonly rejects: List<Reject>, usual_wait: Int }
   claim matching.is_in_order(@times) and frames.are_sorted_rejects(@rejects)
   claim @usual_wait >= 0 and is_median(@usual_wait, waits_of(@times))
+  claim @times.size < 2 or @usual_wait > 0
 
 spec fn waits_of(times: [Time]) -> [Int] {
   range_list(1, times.size).map(i => times[i] - times[i - 1])
@@ -105,6 +106,34 @@ fn Track.wait_after(self, sensor: Int, position: Int, max_gap: Int) -> Wait {
   }
 
   Wait { sensor, position, start, cause, is_silence, stray: stray.abs() }
+}
+
+// Returns the times on either side of `time` at which a frame was due, or nothing if `time` isn't
+// in a wait that ends. A wait is divided evenly, into steps that are about as long as the usual
+// one.
+fn Track.due_around(self, time: Time) -> List<Time> {
+  after = @times.partition_point(each => each <= time)
+  if after == 0 or after == @times.size { return [] }
+
+  start = @times[after - 1]
+  length = @times[after] - start
+  steps = max(length.mul_div(1, @usual_wait, :half_down) else never, 1)
+  step = (time - start).mul_div(steps, length, :floor) else never
+  [step, step + 1].map(each => Time(start + (length.mul_div(each, steps, :floor) else never)))
+}
+
+// Returns the frames that the sensor would have had in the allowed gap after the one at `position`,
+// if it had lost none. One that writes in bursts can seem to have lost millions, so this leaves out
+// those that aren't next to one of the times in `near`.
+fn Track.mended(self, position: Int, near: [Time], max_gap: Span) -> Timeline {
+  proved require 0 <= position < @times.size
+
+  from = @times[position]
+  first = @rejects.partition_point(file => file.time <= from)
+  end = @rejects.partition_point(file => file.time - from <= max_gap)
+  rejected = @rejects[first..end].map(file => file.time)
+  due = near.flat_map(time => @due_around(Time(from + (time - from).clamp(0, max_gap))))
+  (rejected + due).filter(time => 0 < time - from <= max_gap).sorted()
 }
 
 // The end of a stretch, as the claims see it. `last` is its last set, and `next` is the next
@@ -198,9 +227,12 @@ pub fn explain(tracks: List<Track>, last: FrameSet, next: FrameSet?, limits: Lim
 
   // A lost frame is no explanation if the sensors that lost none didn't agree either.
   losses = waits.filter(wait => wait.cause is not :out_of_step)
-  if losses.first() is some(first)
-      and can_match_without(losses.map(wait => wait.sensor), in_time, limits) {
-    return Ending { sensor: first.sensor, cause: first.cause, also_silent: [] }
+  lossy = Set.of(losses.map(wait => wait.sensor)).keys()
+  if can_match_without(lossy, in_time, limits) {
+    harmless = harmless_among(lossy, tracks, last, in_time, limits)
+    if losses.first_where(wait => not harmless.has(wait.sensor)) is some(first) {
+      return Ending { sensor: first.sensor, cause: first.cause, also_silent: [] }
+    }
   }
 
   is_odd_one_out = List.filled_by(tracks.size, s => can_match_without([s], in_time, limits))
@@ -262,6 +294,33 @@ fn waits_after(tracks: List<Track>, last: FrameSet, next: FrameSet?, max_gap: Sp
   waits.sort_by_int(wait => wait.start)
   proof permutation_distinct(unsorted, waits, wait => (wait.sensor, wait.position))
   waits
+}
+
+// Returns the sensors in `lossy` whose losses didn't cost the set, since it would have followed
+// `last` if only the others had lost nothing. Where either of two could be cleared, the later in
+// `lossy` is.
+fn harmless_among(
+  lossy: [Int],
+  tracks: [Track],
+  last: FrameSet,
+  in_time: [Timeline],
+  limits: Limits,
+) -> List<Int> {
+  proved require last.size == tracks.size and in_time.size == tracks.size
+  proved require every s in lossy { 0 <= s < tracks.size and 0 <= last[s] < tracks[s].times.size }
+
+  sound = in_time.flat_map(times => times)
+  var timelines = copy in_time, harmless = List<Int>()
+  for s in lossy {
+    timelines[s] = tracks[s].mended(last[s], sound, limits.max_gap)
+  }
+
+  for s in lossy.reversed() {
+    mended = replace(edit timelines[s], in_time[s])
+    if can_match_without([], timelines, limits) { harmless.push(s) } else { timelines[s] = mended }
+  }
+
+  harmless
 }
 
 // Returns whether the other sensors' frames make a set.

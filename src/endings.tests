@@ -69,6 +69,15 @@ test "a loss that no set needed doesn't take the blame from one that cost the se
   expect first_ending([steady(20, 500, 500), radar]) == ending(0, :missing)
 }
 
+test "a sensor that writes in bursts can seem to lose billions of frames, and they aren't listed" {
+  period = 10_000_000_000
+  camera = List.filled_by(40, i => Time(i * period / 4)).filter(time => time != 5 * period)
+  lidar = List.filled_by(10, i => Time(i * period))
+  bursts = List.filled_by(30, i => Time(i / 3 * period + i % 3))
+  tracks = [Track(bursts, []), Track(camera, []), Track(lidar, [])]
+  expect endings_of(tracks, Limits { tolerance: 0, max_gap: period })[0] == ending(1, :missing)
+}
+
 // NOTES.md asks whether this should be so. Sensor 1 cost the set at 500.
 test "a silence takes the blame from a loss just before it" {
   expect first_ending([steady(100, 600, 800), steady(25, 500, 500)]) == ending(0, :missing)
@@ -236,10 +245,27 @@ fn track_of(rhythm: Rhythm) -> Track {
 // A wait as NOTES.md describes it. `loss` is none if the sensor lost no frame in it.
 data PlainWait { sensor: Int, start: Int, is_silence: Bool, loss: Cause?, stray: Int }
 
-fn plain_wait(sensor: Int, track: Track, start: Int, max_gap: Int) -> PlainWait {
+fn plain_median(track: Track) -> Int {
   lengths = List.filled_by(track.times.size - 1, i => track.times[i + 1] - track.times[i])
-  median =
-    lengths.filter(low => 2 * lengths.count(other => other <= low) >= lengths.size).min() else 0
+  lengths.filter(low => 2 * lengths.count(other => other <= low) >= lengths.size).min() else 0
+}
+
+// All the frames that were due in the allowed gap after the one at `position`.
+fn plain_mended(track: Track, position: Int, max_gap: Int) -> Timeline {
+  median = plain_median(track)
+  var due = track.rejects.map(file => file.time)
+  for i in 1..track.times.size {
+    length = track.times[i] - track.times[i - 1]
+    var steps = 1
+    while 2 * length > (2 * steps + 1) * median { steps += 1 }
+    for step in 1..=steps { due.push(Time(track.times[i - 1] + length * step / steps)) }
+  }
+
+  due.filter(time => 0 < time - track.times[position] <= max_gap)
+}
+
+fn plain_wait(sensor: Int, track: Track, start: Int, max_gap: Int) -> PlainWait {
+  median = plain_median(track)
   end = track.times.first_where(time => time > start)
   length = if end is some(time) { time - start } else { max_gap + 1 }
   file = track.rejects.first_where(file => start < file.time <= start + min(length, max_gap))
@@ -275,7 +301,20 @@ fn plain_ending(tracks: [Track], last: FrameSet, next: FrameSet?, limits: Limits
   }
 
   lossy = waits.filter(wait => wait.loss is not none)
-  if lossy.first() is some(first)
+  var needed = List<Int>()
+  for wait in lossy { needed.push_unique(wait.sensor) }
+  for sensor in needed.reversed() {
+    others = needed.filter(s => s != sensor)
+    mended = List.filled_by(tracks.size, s => if others.has(s) {
+      plain_mended(tracks[s], last[s], limits.max_gap)
+    } else {
+      in_time[s]
+    })
+
+    if agree_without([], mended, limits.tolerance) { needed = others }
+  }
+
+  if lossy.first_where(wait => needed.has(wait.sensor)) is some(first)
       and first.loss is some(cause)
       and agree_without(lossy.map(wait => wait.sensor), in_time, limits.tolerance) {
     return ending(first.sensor, cause)
