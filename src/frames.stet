@@ -278,9 +278,7 @@ pub proof fn good_files_are_kept(captures: List<Capture>, standards: Standards) 
     sift(captures, standards).sound.any(frame => is_from(frame, capture))
   }
 
-  prove every at in 0..captures.size { flaw_of(captures[at], captures, standards) is none } by {
-    unique_is_sound(captures, at, standards)
-  }
+  prove every at in 0..captures.size { flaw_of(captures[at], captures, standards) is none }
 }
 
 // There is never a doubt about which file a sound frame's time stands for.

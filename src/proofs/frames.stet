@@ -72,16 +72,7 @@ proof fn run_is_counted(
   claim run_length(capture, captures, whole)
     == captures[from..to].count(file => file.contents == capture.contents)
 
-  prove every i, file in captures {
-    is_unchanged_until(capture, file.time, whole) == (from <= i < to)
-  }
-
   count_is_within(captures, from, to, file => is_in_run(capture, file, whole))
-  count_same(
-    captures[from..to],
-    file => is_in_run(capture, file, whole),
-    file => file.contents == capture.contents,
-  )
 }
 
 proof fn count_is_within(captures: [Capture], from: Int, to: Int, f: fn(Capture) -> Bool) {
@@ -91,36 +82,11 @@ proof fn count_is_within(captures: [Capture], from: Int, to: Int, f: fn(Capture)
   }
 
   claim captures.count(f) == captures[from..to].count(f)
-
-  count_join(captures[..from], captures[from..to], f)
-  count_join(captures[..to], captures[to..], f)
-  count_range(captures[..from], f)
-  count_range(captures[to..], f)
 }
 
 proof fn two_are_counted(captures: [Capture], i: Int, j: Int, f: fn(Capture) -> Bool) {
   require 0 <= i < j < captures.size, f(captures[i]), f(captures[j])
   claim captures.count(f) >= 2
-}
-
-proof fn unique_is_sound(captures: [Capture], at: Int, standards: Standards) {
-  require 0 <= at < captures.size
-  require every capture in captures {
-    capture.contents is some(contents) and contents.size >= standards.min_bytes
-  }
-
-  require every j in 0..captures.size {
-    every i in 0..j {
-      captures[i].time != captures[j].time and captures[i].contents != captures[j].contents
-    }
-  }
-
-  claim flaw_of(captures[at], captures, standards) is none
-
-  min_bytes = standards.min_bytes
-  prove every i in 0..captures.size { first_flaw(captures[i], captures, min_bytes) is none }
-
-  filter_all(captures, c => first_flaw(c, captures, min_bytes) is none)
 }
 
 proof fn repeat_is_separated(
@@ -166,9 +132,6 @@ proof fn range_is_in_run(
     <= run_length(capture, captures, whole)
 
   whole_files_are_alone(captures, min_bytes)
-  prove every file in whole {
-    if from <= file.time <= to { file.contents == capture.contents }
-  }
 }
 
 proof fn whole_files_are_alone(captures: [Capture], min_bytes: Int) {
@@ -176,8 +139,6 @@ proof fn whole_files_are_alone(captures: [Capture], min_bytes: Int) {
     every other in captures {
       if other.time == file.time { other == file }
     }
-  } by {
-    pair_is_counted(captures, file, other, each => each.time == file.time)
   }
 }
 
