@@ -1,6 +1,19 @@
 # Notes
 
 ## Open questions about the spec
+- **Should a folder with several extensions be refused unless `--extension` is given?** Today it
+  isn't. If a camera's pictures stop and its sidecars go on, the sidecars pass as its frames, and
+  make a stretch that has no pictures. The only sign is the count of duplicates.
+- **Should a tolerance above the allowed gap be refused?** Today it isn't, so swapping the two goes
+  unnoticed. One set can then span more than the allowed gap, and all of that counts as usable.
+- **Must stretches be as long as any matching could make them?** Today a set's frames are never
+  chosen again, so a stretch can end where earlier frames in its last sets would have let it go on.
+  That was 1 of over 30,000 endings on simulated drives. Avoiding it takes a search that backtracks.
+- **Should a frame be rejected if it can't be told from a frozen one?** Today it passes as sound:
+  if its only copy is unreadable (the exit code is 3), or if it's being rewritten with the same size
+  and date, as through a memory mapping (there may be no sign).
+- **Should a frame's contents be checked?** Today they aren't, so a lone full-sized file of zeros
+  is sound, and so are two old pictures that take turns.
 - **Should a silence take the blame from a loss just before it?** Today it does, since no stretch
   could outlast it. Say that a camera drops its frame at 500, and so ends a stretch at 400. A lidar
   that fell silent after a good frame at 500 is blamed, and the camera isn't named.
@@ -9,7 +22,9 @@
 - **What is a gap measured between?** Between a sensor's frames in two neighboring sets, for every
   sensor. That is the strictest reading: measured from set to set, a gap is never longer.
 - **Which sensor ended a stretch, if none of them fell silent?** The spec assumes that there is
-  one. When two clocks drift apart there isn't, and the program names its best guess.
+  one. When two clocks drift apart there isn't, and the program names its best guess. With two
+  sensors, it may blame a harmless loss of one when the other's clock jumped. A sensor that writes
+  in bursts seems to lose frames between them, and may be blamed for another's loss.
 - **Which of two files with the same time is the frame?** Neither is used. One may be a sidecar
   that keeps changing while the picture is frozen.
 
@@ -19,15 +34,15 @@
 3. A stretch never bridges a gap longer than the allowed one.
 4. A short file, or a frame of a frozen run, is never in a set.
 5. A frame's time is exactly the whole number in its name, whatever the file's dates are.
-6. No usable driving is hidden: a stretch ends only when no set could follow it in time.
+6. No usable driving is passed over: a stretch ends only when no set could follow its last in time.
 7. The survey changes nothing in the folders.
 
 ## Other rules
 - A span or a gap that's exactly at its limit is allowed.
 - A stretch runs from its earliest frame to its latest, and may have just one set. With a wide
   tolerance two stretches can overlap, and the total counts that time once.
-- Of several frames within the tolerance, a set takes the latest that keeps its stretch going and
-  costs no later set. That needn't be the nearest.
+- Of several frames within the tolerance, a set takes the latest that follows the set before in
+  time, if any does, and costs no later set. That needn't be the nearest.
 - Identical means byte for byte. A short, duplicate or unreadable file doesn't interrupt a run,
   and a duplicate that's identical to the run's frames counts toward its length.
 - A file has one flaw: the first of unreadable, short, duplicate and frozen that applies.
@@ -35,6 +50,8 @@
   does one whose size or sample changes between those two reads.
 - An extension begins with a letter, so `12.5.png` is ignored, and isn't taken for 12. So is a
   number above 2^63 - 1. `--extension` may have dots in it, as `pcd.bin` does.
+- If an option is given twice for the same sensors, the last wins. So `--extension jpg --extension
+  bin` allows only `bin`.
 - Subfolders aren't searched, and one folder can't be given twice, under any names.
 - A sensor is called by its folder, as that was typed, without a slash at the end.
 - The blame for a stretch's end looks at the allowed gap after its last set, and goes to:

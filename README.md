@@ -34,7 +34,8 @@ Build it with `stet build -o tmp/stretches`. Then give it one folder for each re
 
 A frame's name is a whole number with at most one extension, such as `1798761600123456789.jpg`.
 Other names are counted as ignored. Files that share a time are rejected as duplicates. Links,
-pipes and folders that are named like frames count as unreadable.
+pipes and folders that are named like frames count as unreadable. If a folder has sidecars, give
+`--extension`, or a sidecar whose frame is missing will pass for that frame.
 
 It exits with 0 if it found a stretch, and 1 if it found none. 2 means that there is no survey, as
 after a wrong option, and 3 that there is one but some files couldn't be read.
@@ -50,15 +51,16 @@ Of a name:
 Given a sensor's files, each with its time and its size and fingerprint, in any order:
 - A file is kept as sound just if it's readable, long enough, alone at its time, and not in a
   frozen run of equal fingerprints. Every other file is rejected, with the first flaw that it has.
-- So a sensor whose files are all readable, long enough and different, at different times, loses
-  none.
+- So a freeze is found even if some of its frames share their times with other files.
+- A sensor whose files are all readable, long enough and different, at different times, loses none.
 
 Given each sensor's sound frames and rejected files, and the two limits:
 - No frame is used in two sets. Every set has a sound frame of each sensor, and spans at most the
   tolerance.
 - Within a stretch, no sensor goes longer than the allowed gap from one set to the next.
 - No other matching that keeps the frames in order has more sets, and every set is in one stretch.
-- A stretch ends only when no set of later frames could follow its last one in time.
+- A stretch ends only when no set of later frames could follow its last one in time. Rarely,
+  another choice of frames for its own sets would have made it longer.
 - A stretch's start and end are the times of its earliest and latest frames. The total is exactly
   the time that's in at least one stretch.
 - If any sensors fell silent in the allowed gap after a stretch, and before the next one, the first
