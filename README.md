@@ -26,11 +26,11 @@ Build it with `stet build -o tmp/stretches`. Then give it one folder for each re
 | `--max-gap 250ms` | The longest that any sensor may go from one set to the next. Required. |
 | `--min-bytes N` | A smaller file is short. By default only an empty one is. |
 | `--frozen-run N` | This many identical frames in a row are all frozen. The default is 2. |
-| `--extension EXT` | Only files with this extension are frames, as when there are sidecars. |
+| `--extension EXT` | Only files with this extension are frames, as when there are sidecars. `""` chooses the names that have none. |
 | `--json` | Prints JSON, with the files of every set and every rejected file. Times are strings. |
 
 `--min-bytes`, `--frozen-run` and `--extension` also take a value for one sensor, as in
-`--min-bytes 50000 --min-bytes lidar=4096`.
+`--min-bytes 50000 --min-bytes lidar=4096`, or `--extension cam=` for no extension.
 
 A frame's name is a whole number with at most one extension, such as `1798761600123456789.jpg`.
 Other names are counted as ignored. Files that share a time are rejected as duplicates. Links,

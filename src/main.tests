@@ -18,6 +18,11 @@ fn with_drive(scene: fn()) {
   })
 }
 
+// Writes files that all differ.
+fn write_files(folder: Str, names: Str) {
+  for name in names.words() { write_file("{folder}/{name}", "{folder} {name}\n") }
+}
+
 // Returns the report's last line.
 fn total(arguments: Str) -> Text { run_command(arguments).stdout.lines().last() else "" }
 
@@ -94,6 +99,27 @@ test "an extension tells frames from their sidecars" with scenarios {
     for time in [0, 100, 200] { write_file("cam/{time}.json", "exposure {time}") }
     expect total(usual) == "no usable stretches"
     expect total("{usual} --extension cam={each("jpg", ".jpg")}") == "1 stretch, 0.21s in all"
+  })
+}
+
+test "an empty extension tells bare names from their sidecars" with scenarios {
+  scenarios.run(main, autostart: false, () => {
+    write_files("cam", "1000 1100 1000.json 1100.json 1200.json")
+    write_files("lidar", "1004.bin 1104.bin 1204.bin")
+    choice = each("--extension cam=", `--extension "" --extension lidar=bin`)
+    expect run_command("{usual} {choice}") == CommandResult {
+      stdout: """
+        sensor  files  matched  unmatched  short  frozen  duplicate  unreadable  ignored
+        cam         5        2          0      0       0          0           0        3
+        lidar       3        2          1      0       0          0           0        0
+
+        start   end  length  sets  ended by  why
+         1000  1104  0.104s     2  cam       no more frames (also silent: lidar)
+
+        1 stretch, 0.104s in all
+
+        """,
+    }
   })
 }
 
@@ -205,7 +231,7 @@ test "mistakes exit with 2, and print no survey" with scenarios {
       == refusal("--min-bytes: radar isn't one of the folders (see --help)")
     expect run_command("{usual} --min-bytes cam=-1")
       == refusal("--min-bytes has to be a whole number (see --help)")
-    expect run_command("{usual} --extension 5.png")
+    expect run_command("{usual} --extension {each("5.png", ".", "cam=.")}")
       == refusal("--extension has to be an extension, such as jpg (see --help)")
     expect run_command("cam --tolerance 1s --max-gap 1s")
       == refusal("--unit is needed (see --help)")

@@ -1,16 +1,16 @@
 // Reads a frame's capture time from its file's name.
 import ./matching { Time }
 
-// Returns none unless the name is a whole number followed by `extension`. If that's none, the name
-// may have any one extension that begins with a letter, or no extension. That keeps out 12.5.png,
-// whose time isn't 12, and 12.png.part, which isn't finished.
+// Returns none unless the name is a whole number followed by `extension`, or by nothing if that's
+// empty. If it's none, the name may have any one extension that begins with a letter, or no
+// extension. That keeps out 12.5.png, whose time isn't 12, and 12.png.part, which isn't finished.
 pub fn capture_time(name: Str, extension: Str?) -> Time? {
   claim if result is some(time) { time == value_of_digits(name.cut('.').0, 10) }
   claim (result is not none) == is_frame_name(name, extension)
 
   (digits, ending) = name.cut('.')
   is_frame = if extension is some(wanted) {
-    ending is some(found) and found == wanted
+    if wanted.is_empty() { ending is none } else { ending == wanted }
   } else {
     if ending is some(found) { is_plain_extension(found) } else { true }
   }
@@ -27,6 +27,7 @@ spec fn is_frame_name(name: Str, extension: Str?) -> Bool {
   is_number = number.size > 0
     and (every c in number.bytes { '0' <= c <= '9' })
     and value_of_digits(number, 10) < 1 << 63
+  if extension == "" { return is_number and ending is none }
   if extension is not none { return is_number and ending == extension }
   found = ending else return is_number
   is_number

@@ -31,3 +31,8 @@ test "a chosen extension has to be the whole ending" {
   expect capture_time("12.pcd.bin", "pcd.bin") == 12
   expect capture_time(each("12", "12.pcd", "12.bin", "12.pcd.bin.part"), "pcd.bin") is none
 }
+
+test "an empty extension chooses the names that have none" {
+  expect capture_time("12", "") == 12
+  expect capture_time(each("", "12.", "12.jpg", "12.5", "notes"), "") is none
+}

@@ -19,7 +19,7 @@ pub data Options {
   max_gap: Length,         // the longest that a sensor may go without a matched frame
   min_bytes: List<Text>,   // a smaller file is short (1 by default)
   frozen_run: List<Text>,  // this many identical frames in a row are frozen (2 by default)
-  extension: List<Text>,   // only files with this extension are frames
+  extension: List<Text>,   // only files with this extension, or with none if it's "", are frames
   json: Bool,              // print JSON, with the files of every set and every rejected file
 }
 
@@ -78,8 +78,10 @@ fn sensor_name(folder: Str) -> Text {
 
 expect sensor_name("/") == "/"
 
-// It has to begin with a letter, or it could be the fraction of a time.
+// It has to begin with a letter, or it could be the fraction of a time. An empty value stands for
+// having no extension.
 fn parse_extension(value: Str) -> Text? {
+  if value.is_empty() { return "" }
   extension = value.trim_prefix(".")
   if extension.get(0) is some(first) and first.is_letter() { extension } else { none }
 }
