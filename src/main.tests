@@ -238,6 +238,33 @@ test "mistakes exit with 2, and print no survey" with scenarios {
   })
 }
 
+fn mixed_refusal(folder: Str, extensions: Str) -> CommandResult {
+  advice = "so choose one with --extension (see --help)"
+  refusal("{folder} has frames with different extensions ({extensions}), {advice}")
+}
+
+test "sidecars that outlast their pictures don't pass for them" with scenarios {
+  scenarios.run(main, autostart: false, () => {
+    write_files("cam", "1000.jpg 1100.jpg 1200.jpg")
+    write_files("cam", "1000.json 1100.json 1200.json 1300.json 1400.json 1500.json")
+    write_files("lidar", "1004.bin 1104.bin 1204.bin 1304.bin 1404.bin 1504.bin")
+    expect run_command("{usual} {each("", "--json")}") == mixed_refusal("cam", "jpg, json")
+    expect run_command("{usual} --extension cam=jpg") == CommandResult {
+      stdout: """
+        sensor  files  matched  unmatched  short  frozen  duplicate  unreadable  ignored
+        cam         9        3          0      0       0          0           0        6
+        lidar       6        3          3      0       0          0           0        0
+
+        start   end  length  sets  ended by  why
+         1000  1204  0.204s     3  cam       no more frames
+
+        1 stretch, 0.204s in all
+
+        """,
+    }
+  })
+}
+
 test "JSON has every set and every rejected file" with scenarios {
   with_drive(() => {
     write_file("cam/100.jpg", "")
