@@ -265,6 +265,68 @@ test "sidecars that outlast their pictures don't pass for them" with scenarios {
   })
 }
 
+// How a drawn name may end. `kind` is its extension as a message lists it, or none if it's ignored.
+table Suffix | text: Str   | kind: Str? {
+  bare       | ""          | "no extension"
+  capitals   | ".JPG"      | "JPG"
+  picture    | ".jpg"      | "jpg"
+  sidecar    | ".json"     | "json"
+  unfinished | ".jpg.part" | none
+  fraction   | ".5"        | none
+  dot        | "."         | none
+  no_time    | "x.txt"     | none
+}
+
+type Health = whole | empty | unreadable
+type Choosable = Suffix where it.kind is not none
+type DrawnFiles = List<(Suffix, Health)> where it.size <= 4
+data DrawnFolder { files: DrawnFiles, chosen: Choosable? }
+
+// Writes a file at each tick, and returns the folder's part of the command line.
+fn DrawnFolder.write(self, folder: Str) -> Text {
+  write_file("{folder}/notes.txt", "")
+  for tick, (suffix, health) in @files {
+    path = "{folder}/{tick * 100}{suffix.text}"
+    match health {
+      :whole => write_file(path, path)
+      :empty => write_file(path, "")
+      :unreadable => write_file("{path}/inner", "")
+    }
+  }
+
+  if @chosen is some(suffix) { "{folder} --extension {folder}={suffix.text}" } else { folder }
+}
+
+// Returns the suffixes of the names that would be frames.
+fn DrawnFolder.frames(self) -> List<Suffix> {
+  @files.map(file => file.0).filter(suffix => if @chosen is some(chosen) {
+    suffix == chosen
+  } else {
+    suffix.kind is not none
+  })
+}
+
+test "a survey is printed just if each sensor's frames have one extension" (
+  radar: DrawnFolder,
+  cam: DrawnFolder,
+) with scenarios {
+  scenarios.run(main, autostart: false, () => {
+    folders = "{radar.write("radar")} {cam.write("cam")}"
+    outcome = run_command("{folders} --unit ms --tolerance 0s --max-gap 1s --json")
+    for (name, drawn) in [("radar", radar), ("cam", cam)] {
+      kinds = Suffix.all.filter(suffix => drawn.frames().has(suffix)).filter_map(each => each.kind)
+      if kinds.size > 1 {
+        expect outcome == mixed_refusal(name, kinds.join(", "))
+        return
+      }
+    }
+
+    found = json.decode<json_report.Report>(outcome.stdout)
+    expect found.sensors.map(sensor => sensor.sound + sensor.rejected.size)
+      == [radar.frames().size, cam.frames().size]
+  })
+}
+
 test "JSON has every set and every rejected file" with scenarios {
   with_drive(() => {
     write_file("cam/100.jpg", "")

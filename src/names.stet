@@ -36,6 +36,13 @@ spec fn is_frame_name(name: Str, extension: Str?) -> Bool {
     and every c in found.bytes { c != '.' }
 }
 
+// All that follows the first dot is the same in every name, or none of them has a dot.
+pub spec fn have_one_extension(names: [Text]) -> Bool {
+  every a in names {
+    every b in names { a.cut('.').1 == b.cut('.').1 }
+  }
+}
+
 // Whatever the time, a frame that's named in the usual way is never passed over.
 pub proof fn usual_names_are_frames(name: Str, time: Time, width: Int) {
   require name.bytes == zero_padded(time, width) + ".jpg".bytes

@@ -2,12 +2,20 @@
 import ./endings { Ending, Track }
 import ./frames { Frame, Sifted }
 import ./matching { FrameSet, Timeline }
+import ./names
 import ./stretches { Limits, Stretch }
 
 part proofs/survey
 
 // `ignored` is how many names in its folder have no time.
 pub data Sensor { name: Text, files: Sifted, ignored: Size }
+
+// Its files, sound or rejected, are of one kind, so a sidecar can't stand in for a missing frame.
+pub spec fn Sensor.has_one_extension(self) -> Bool {
+  names.have_one_extension(
+    @files.sound.map(frame => frame.name) + @files.rejects.map(reject => reject.name)
+  )
+}
 
 // Every set is in exactly one stretch, and has one sound frame of each sensor. Sets are in order.
 pub type Survey {
@@ -17,6 +25,7 @@ pub type Survey {
   pub readonly endings: List<Ending>,  // one for each stretch
 }
   claim @sensors.size > 0 and stretches.covers(@stretches, @sets.size)
+  claim every sensor in @sensors { sensor.has_one_extension() }
   claim every set in @sets {
     set.size == @sensors.size
       and every s in 0..set.size { 0 <= set[s] < @sensors[s].files.sound.size }
