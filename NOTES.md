@@ -1,9 +1,6 @@
 # Notes
 
 ## Open questions about the spec
-- **Should a folder with several extensions be refused unless `--extension` is given?** Today it
-  isn't. If a camera's pictures stop and its sidecars go on, the sidecars pass as its frames, and
-  make a stretch that has no pictures. The only sign is the count of duplicates.
 - **Should a tolerance above the allowed gap be refused?** Today it isn't, so swapping the two goes
   unnoticed. One set can then span more than the allowed gap, and all of that counts as usable.
 - **Must stretches be as long as any matching could make them?** Today a set's frames are never
@@ -36,6 +33,7 @@
 5. A frame's time is exactly the whole number in its name, whatever the file's dates are.
 6. No usable driving is passed over: a stretch ends only when no set could follow its last in time.
 7. The survey changes nothing in the folders.
+8. In any survey that's printed, all the frames of one sensor have the same extension.
 
 ## Other rules
 - A span or a gap that's exactly at its limit is allowed.
@@ -50,6 +48,10 @@
   does one whose size or sample changes between those two reads.
 - An extension begins with a letter, so `12.5.png` is ignored, and isn't taken for 12. So is a
   number above 2^63 - 1. `--extension` may have dots in it, as `pcd.bin` does.
+- Whether a folder's extensions differ goes by names alone, even for files that are empty or
+  unreadable. Ignored names don't count, and folders may differ from each other. The refusal comes
+  before any file is read, and names the first such folder in the order given, with its extensions.
+- An empty `--extension` chooses `12`, but not `12.`, which is always ignored.
 - If an option is given twice for the same sensors, the last wins. So `--extension jpg --extension
   bin` allows only `bin`.
 - Subfolders aren't searched, and one folder can't be given twice, under any names.

@@ -33,9 +33,12 @@ Build it with `stet build -o tmp/stretches`. Then give it one folder for each re
 `--min-bytes 50000 --min-bytes lidar=4096`, or `--extension cam=` for no extension.
 
 A frame's name is a whole number with at most one extension, such as `1798761600123456789.jpg`.
-Other names are counted as ignored. Files that share a time are rejected as duplicates. Links,
-pipes and folders that are named like frames count as unreadable. If a folder has sidecars, give
-`--extension`, or a sidecar whose frame is missing will pass for that frame.
+Other names are counted as ignored. Files that share a time, such as `100.jpg` and `0100.jpg`, are
+rejected as duplicates. Links, pipes and folders that are named like frames count as unreadable.
+
+If a folder's frames would have different extensions, as when it has sidecars, there is no survey
+until `--extension` chooses one. Capitals matter, and having no extension is a kind of its own.
+A folder that holds only sidecars still passes, unless `--extension` is given.
 
 It exits with 0 if it found a stretch, and 1 if it found none. 2 means that there is no survey, as
 after a wrong option, and 3 that there is one but some files couldn't be read.
@@ -47,6 +50,10 @@ on four cores. It reads 4 KB of each file, and the rest only if another file loo
 Of a name:
 - It has a time just if it's a whole number below 2^63 with an allowed extension, and that time is
   exactly the number.
+
+Given the names in each folder:
+- They're refused for their extensions just if those that would be frames don't all have the same.
+- In any survey that's made, all of a sensor's files, sound or rejected, have the same extension.
 
 Given a sensor's files, each with its time and its size and fingerprint, in any order:
 - A file is kept as sound just if it's readable, long enough, alone at its time, and not in a
@@ -84,6 +91,7 @@ And also:
 - Tested: listing the folders, that files have equal fingerprints (by SHA-256) just if they're
   identical, and that a file which changes while it's read is unreadable. A change that keeps the
   file's size and date may be missed.
+- Tested: which folder and extensions a refusal names, and that no frame's name is left out.
 - Tested: reading the options, the size of each unit, handing the listings to the proved steps,
   writing their answers into both reports, and the exit codes.
 - Checked as it runs: the program reads only in the folders that it's given.

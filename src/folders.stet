@@ -1,10 +1,9 @@
-// Lists a sensor's folder, and reads enough of each file to tell which are identical.
+// Reads enough of each file in a sensor's folder to tell which are identical.
 import cores
 import io
 import sha256 { Sha256 }
 import ./frames { Capture, Fingerprint }
-import ./matching { Time }
-import ./names
+import ./names { FrameNames }
 
 // Enough to tell almost any two live frames apart, in one read.
 const sample_bytes = 4096
@@ -15,34 +14,37 @@ pub data Listing {
   errors: List<io.Error>,  // one for each capture that couldn't be read
 }
 
-data Reading { name: Text, time: Time, outcome: Outcome }
+data Reading { name: Text, outcome: Outcome }
 type Outcome = read(Fingerprint) | failed(io.Error)
 
-// Fails if the folder can't be listed. A file that can't be read is only noted.
+// A file that can't be read is only noted.
 //
 // A drive can fill terabytes, so each file is first known by its size and a sample. Only files that
 // have both in common with another are read in full.
-pub fn list(folder: io.Folder, extension: Str?) -> Listing {
-  all_names = folder.list_names()
-  timed = all_names.filter_map(name => (name, try names.capture_time(name, extension)))
-  sampled =
-    cores.map(timed, ((name, time)) => Reading { name, time, outcome: sample(folder, name) })
+pub fn list(folder: io.Folder, chosen: FrameNames) -> Listing {
+  claim if succeeds {
+    result.captures.size == chosen.timed.size
+      and every at, capture in result.captures { (capture.name, capture.time) == chosen.timed[at] }
+  }
+
+  sampled = cores.map(chosen.timed, ((name, _)) => Reading { name, outcome: sample(folder, name) })
 
   var counts = Map<Fingerprint, Int>()
   for reading in sampled {
     if reading.outcome is :read(found) { counts.increment(found) }
   }
 
-  readings = cores.map(sampled, reading => {
+  outcomes = cores.map(sampled, reading => {
     if reading.outcome is :read(found) and found.size > sample_bytes and counts.get(found) != 1 {
-      Reading { ..reading, outcome: read_in_full(folder, reading.name, found) }
+      read_in_full(folder, reading.name, found)
     } else {
-      reading
+      reading.outcome
     }
   })
 
-  var listing = Listing { captures: [], ignored: all_names.size - timed.size, errors: [] }
-  for Reading { name, time, outcome } in readings {
+  var listing = Listing { captures: [], ignored: chosen.ignored, errors: [] }
+  for at, (name, time) in chosen.timed {
+    outcome = outcomes[at]
     contents = if outcome is :read(found) { found } else { none }
     listing.captures.push(Capture { name, time, contents })
     if outcome is :failed(error) { listing.errors.push(error) }

@@ -3,7 +3,10 @@ import system { FakeDisk }
 
 with Fs, Disk, FileInfo, FileControl = FakeDisk.new()
 
-fn listed() -> Listing { list(io.Folder.open_to_read("cam"), none) }
+fn listed() -> Listing {
+  folder = io.Folder.open_to_read("cam")
+  list(folder, names.choose_frames(folder.list_names(), none))
+}
 
 test "names without a time are counted and left alone" {
   for name in ["9.jpg", "10.jpg", "calib.txt", "11.jpg.part"] { Fs.files["cam/{name}"] = [1] }

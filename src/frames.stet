@@ -86,7 +86,7 @@ spec fn is_unchanged_until(capture: Capture, time: Int, whole: [Capture]) -> Boo
 spec fn Frame.capture(self) -> Capture { Capture { name: @name, time: @time, contents: @contents } }
 
 // Only a file with no other flaw can end a run, so that a short file in the middle of a freeze
-// doesn't hide it. But every copy counts toward a run, so that a sidecar doesn't hide it either.
+// doesn't hide it. But every copy counts toward a run, so that a duplicate doesn't hide it either.
 pub fn sift(take captures: List<Capture>, standards: Standards) -> Sifted {
   claim every frame in result.sound { frame.contents.size >= standards.min_bytes }
   claim every frame in result.sound { (old captures).any(capture => is_from(frame, capture)) }

@@ -5,6 +5,7 @@ import system
 import ./folders
 import ./frames
 import ./json_report
+import ./names { FrameNames, MixedExtensions }
 import ./options { Options, SensorOptions }
 import ./report
 import ./survey { Sensor }
@@ -18,10 +19,16 @@ table Exit             | code: u8 {
 
 fn run(given: Options) -> Exit {
   wanted = given.sensors()
+  opened = open_folders(given.folders)
+
+  // A refusal comes before any file is read, which can take minutes.
+  all_chosen = List.filled_by(opened.size, at => frame_names(opened[at], wanted[at]))
   var sensors = List<Sensor>(), has_unreadable = false
-  for at, folder in open_folders(given.folders) {
-    SensorOptions { name, extension, standards } = wanted[at]
-    listing = folders.list(folder, extension)
+  for at, chosen in take all_chosen {
+    invariant every sensor in sensors { sensor.has_one_extension() }
+
+    SensorOptions { name, standards, .. } = wanted[at]
+    listing = folders.list(opened[at], chosen)
     if listing.errors.first() is some(first) {
       has_unreadable = true
       count = system.unquoted_line(listing.errors.size.with_noun("file", "files"))
@@ -63,6 +70,14 @@ fn open_folders(named: [cli.File]) -> List<io.Folder> {
   }
 
   opened
+}
+
+fn frame_names(folder: io.Folder, sensor: SensorOptions) -> FrameNames {
+  names.choose_frames(folder.list_names(), sensor.extension) catch MixedExtensions(mixed) {
+    kinds = mixed.extensions.map(each => if each.is_empty() { "no extension" } else { each })
+    problem = "{sensor.name} has frames with different extensions ({kinds.join(", ")})"
+    fail cli.invalid("stretches", "{system.unquoted_line(problem)}, so choose one with --extension")
+  }
 }
 
 fn main() -> u8 {

@@ -97,7 +97,7 @@ test "a sensor's own value overrides the general one, in either order" with scen
 test "an extension tells frames from their sidecars" with scenarios {
   with_drive(() => {
     for time in [0, 100, 200] { write_file("cam/{time}.json", "exposure {time}") }
-    expect total(usual) == "no usable stretches"
+    expect run_command(usual) == mixed_refusal("cam", "jpg, json")
     expect total("{usual} --extension cam={each("jpg", ".jpg")}") == "1 stretch, 0.21s in all"
   })
 }
@@ -123,12 +123,12 @@ test "an empty extension tells bare names from their sidecars" with scenarios {
   })
 }
 
-test "a sidecar beside one frame of a freeze doesn't hide the freeze" with scenarios {
+test "a duplicate of one frame of a freeze doesn't hide the freeze" with scenarios {
   with_drive(() => {
     write_file("cam/100.jpg", "picture 0")
-    write_file("cam/0.txt", "a label")
+    write_file("cam/00.jpg", "another picture")
     expect camera_rejects(run_command("{usual} --json"))
-      == ["0.jpg duplicate", "0.txt duplicate", "100.jpg frozen"]
+      == ["0.jpg duplicate", "00.jpg duplicate", "100.jpg frozen"]
     expect total(usual) == "1 stretch, 0.01s in all"
   })
 }
@@ -152,12 +152,13 @@ test "an unreadable file is reported, and the survey goes on" with scenarios {
 
 test "any sensor's unreadable files exit with 3, even if there is no stretch" with scenarios {
   with_drive(() => {
-    folder = each("cam", "lidar")
-    for name in ["300", "400"] { write_file("{folder}/{name}/inner", "") }
+    (folder, extension) = each(("cam", "jpg"), ("lidar", "bin"))
+    for time in [300, 400] { write_file("{folder}/{time}.{extension}/inner", "") }
     outcome = run_command("{usual} --tolerance {each("0s", "10ms")}")
     expect outcome.exit_code == 3
+    first = "\"{folder}/300.{extension}\""
     expect outcome.stderr
-      == "stretches: couldn't read 2 files, starting with \"{folder}/300\": it's a folder\n"
+      == "stretches: couldn't read 2 files, starting with {first}: it's a folder\n"
   })
 }
 
@@ -265,6 +266,43 @@ test "sidecars that outlast their pictures don't pass for them" with scenarios {
   })
 }
 
+test "capitals matter, even in an empty file's name, and the folder is named" with scenarios {
+  scenarios.run(main, autostart: false, () => {
+    write_files("cam", "1000.jpg 1000.json 1100.jpg")
+    write_files("lidar", "1004.bin 1104.bin")
+    write_file("lidar/1204.BIN", "")
+    expect run_command("{usual} --extension cam=jpg") == mixed_refusal("lidar", "BIN, bin")
+    expect run_command(usual) == mixed_refusal("cam", "jpg, json")
+  })
+}
+
+test "ignored names and leading zeros don't make a second extension" with scenarios {
+  scenarios.run(main, autostart: false, () => {
+    write_files("cam", "1000.jpg 1100.jpg 1200.jpg.part notes.txt")
+    write_files("lidar", "1004 1104 1204 01204")
+    expect run_command(usual) == CommandResult {
+      stdout: """
+        sensor  files  matched  unmatched  short  frozen  duplicate  unreadable  ignored
+        cam         4        2          0      0       0          0           0        2
+        lidar       4        2          0      0       0          2           0        0
+
+        start   end  length  sets  ended by  why
+         1000  1104  0.104s     2  cam       no more frames (also silent: lidar)
+
+        1 stretch, 0.104s in all
+
+        """,
+    }
+  })
+}
+
+test "an extension can't send commands to the terminal" with scenarios {
+  with_drive(() => {
+    write_file("cam/0.a\u{1b}[2J", "")
+    expect run_command(usual) == mixed_refusal("cam", `a\x1b[2J, jpg`)
+  })
+}
+
 // How a drawn name may end. `kind` is its extension as a message lists it, or none if it's ignored.
 table Suffix | text: Str   | kind: Str? {
   bare       | ""          | "no extension"
@@ -358,7 +396,7 @@ fn record_every_ending() {
 
   write_file("radar/304.bin", "")
   write_file("radar/calib.txt", "")
-  write_file("cam/1000.png", "another picture")
+  write_file("cam/01000.jpg", "another picture")
   write_file("lidar/1202.bin/inner", "")
 }
 
@@ -377,7 +415,7 @@ test "both reports say which sensor ended each stretch, and why" with scenarios 
         200   204  0.000004s     1  radar     short at 304.bin
         400   404  0.000004s     1  radar     out of step
         600   604  0.000004s     1  lidar     frozen at 702.bin
-        900   904  0.000004s     1  cam       duplicate at 1000.jpg
+        900   904  0.000004s     1  cam       duplicate at 01000.jpg
        1100  1104  0.000004s     1  lidar     unreadable at 1202.bin
        1300  1304  0.000004s     1  cam       no more frames (also silent: lidar, radar)
 
@@ -395,7 +433,7 @@ test "both reports say which sensor ended each stretch, and why" with scenarios 
       "radar short 304.bin",
       "radar out_of_step -",
       "lidar frozen 702.bin",
-      "cam duplicate 1000.jpg",
+      "cam duplicate 01000.jpg",
       "lidar unreadable 1202.bin",
       "cam stopped -",
     ]

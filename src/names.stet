@@ -1,5 +1,26 @@
-// Reads a frame's capture time from its file's name.
+// Reads from files' names which of them are frames, and when each was captured.
 import ./matching { Time }
+
+// The names in one folder that have a time, and how many others there are.
+pub type FrameNames { pub readonly timed: List<(Text, Time)>, pub readonly ignored: Size }
+  claim have_one_extension(@timed.map(frame => frame.0))
+
+// The extensions are in order. Having none is written as "".
+pub data MixedExtensions { extensions: List<Text> }
+
+// Fails if the frames would have different extensions, since the names can't say which are
+// sidecars.
+pub fn choose_frames(all_names: [Text], extension: Str?) -> FrameNames {
+  claim fails == not have_one_extension(all_names.filter(name => is_frame_name(name, extension)))
+
+  timed = all_names.filter_map(name => (name, try capture_time(name, extension)))
+  if timed.any(frame => frame.0.cut('.').1 != timed[0].0.cut('.').1) {
+    extensions = Set.of(timed.map(frame => frame.0.cut('.').1 else ""))
+    fail MixedExtensions { extensions: extensions.keys().sorted().map(each => copy each) }
+  }
+
+  FrameNames { timed, ignored: all_names.size - timed.size }
+}
 
 // Returns none unless the name is a whole number followed by `extension`, or by nothing if that's
 // empty. If it's none, the name may have any one extension that begins with a letter, or no

@@ -45,6 +45,7 @@ spec fn Survey.time(self, set: Int, sensor: Int) -> Int {
 
 pub fn of(sensors: List<Sensor>, limits: Limits) -> Survey {
   require sensors.size > 0
+  proved require every sensor in sensors { sensor.has_one_extension() }
   spec count = sensors.size
   claim never panics
   claim terminates
