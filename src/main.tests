@@ -365,6 +365,33 @@ test "a survey is printed just if each sensor's frames have one extension" (
   })
 }
 
+fn limits_refusal() -> CommandResult {
+  refusal("--tolerance can't be longer than --max-gap (see --help)")
+}
+
+test "swapped limits are refused, by the times as given, and equal ones aren't" with scenarios {
+  scenarios.run(main, autostart: false, () => {
+    write_files("cam", "1000.jpg 1100.jpg 1200.jpg 1300.jpg")
+    write_files("lidar", "1060.bin 1160.bin 1260.bin 1360.bin")
+    command = "cam lidar --unit ms"
+    expect run_command("{command} --tolerance 150ms --max-gap 10ms") == limits_refusal()
+    expect run_command("{command} --tolerance 100001us --max-gap 100ms") == limits_refusal()
+    expect run_command("{command} --tolerance 100000us --max-gap 100ms") == CommandResult {
+      stdout: """
+        sensor  files  matched  unmatched  short  frozen  duplicate  unreadable  ignored
+        cam         4        4          0      0       0          0           0        0
+        lidar       4        4          0      0       0          0           0        0
+
+        start   end  length  sets  ended by  why
+         1000  1360   0.36s     4  cam       no more frames (also silent: lidar)
+
+        1 stretch, 0.36s in all
+
+        """,
+    }
+  })
+}
+
 test "JSON has every set and every rejected file" with scenarios {
   with_drive(() => {
     write_file("cam/100.jpg", "")
