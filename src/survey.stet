@@ -77,6 +77,17 @@ pub fn of(sensors: List<Sensor>, limits: Limits) -> Survey {
     }
   }
 
+  // From a stretch's start to its end, each of its frames has another within the allowed gap.
+  claim every stretch in result.stretches {
+    every i in stretch.first..=stretch.last {
+      every s in 0..count {
+        if result.is_during(stretch, result.time(i, s)) {
+          result.has_frame_after(stretch, result.time(i, s), limits.max_gap)
+        }
+      }
+    }
+  }
+
   // No other way of matching the sound frames, in order, makes more sets.
   claim every other: matching.AnySets {
     if matching.is_matching(timelines_of(sensors), other.sets, limits.tolerance) {
@@ -157,6 +168,13 @@ spec fn Survey.is_during(self, stretch: Stretch, tick: Int) -> Bool {
   0 <= stretch.first <= stretch.last < @sets.size
     and (any s in 0..@sensors.size { @time(stretch.first, s) <= tick })
     and any s in 0..@sensors.size { tick < @time(stretch.last, s) }
+}
+
+// The stretch has a frame, of any sensor, that's later than `time` by at most `span`.
+spec fn Survey.has_frame_after(self, stretch: Stretch, time: Int, span: Int) -> Bool {
+  any i in stretch.first..=stretch.last {
+    any s in 0..@sensors.size { time < @time(i, s) <= time + span }
+  }
 }
 
 // How many of the units of time before `until` are in at least one of `some_stretches`.
