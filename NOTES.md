@@ -1,8 +1,6 @@
 # Notes
 
 ## Open questions about the spec
-- **Should a tolerance above the allowed gap be refused?** Today it isn't, so swapping the two goes
-  unnoticed. One set can then span more than the allowed gap, and all of that counts as usable.
 - **Must stretches be as long as any matching could make them?** Today a set's frames are never
   chosen again, so a stretch can end where earlier frames in its last sets would have let it go on.
   That was 1 of over 30,000 endings on simulated drives. Avoiding it takes a search that backtracks.
@@ -28,7 +26,8 @@
 ## Rules that must always hold
 1. No frame is used in two matched sets.
 2. A set has a frame from every sensor, and never spans more than the tolerance.
-3. A stretch never bridges a gap longer than the allowed one.
+3. A stretch never bridges a gap longer than the allowed one. From its start to its end, the time
+   from one of its frames to the next is never longer than that.
 4. A short file, or a frame of a frozen run, is never in a set.
 5. A frame's time is exactly the whole number in its name, whatever the file's dates are.
 6. No usable driving is passed over: a stretch ends only when no set could follow its last in time.
@@ -37,8 +36,9 @@
 
 ## Other rules
 - A span or a gap that's exactly at its limit is allowed.
+- The tolerance and the allowed gap are compared as given, whatever `--unit` is, and may be equal.
 - A stretch runs from its earliest frame to its latest, and may have just one set. With a wide
-  tolerance two stretches can overlap, and the total counts that time once.
+  tolerance and three or more sensors, two stretches can overlap. The total counts that time once.
 - Of several frames within the tolerance, a set takes the latest that follows the set before in
   time, if any does, and costs no later set. That needn't be the nearest.
 - Identical means byte for byte. A short, duplicate or unreadable file doesn't interrupt a run,

@@ -22,7 +22,7 @@ Build it with `stet build -o tmp/stretches`. Then give it one folder for each re
 | Option | Meaning |
 |-|-|
 | `--unit ns`, `us`, `ms` or `s` | The unit of the times in the names. Required. |
-| `--tolerance 20ms` | The most that a set, which has one frame of each sensor, may span. Required. |
+| `--tolerance 20ms` | The most that a set, which has one frame of each sensor, may span. It can't be longer than `--max-gap`. Required. |
 | `--max-gap 250ms` | The longest that any sensor may go from one set to the next. Required. |
 | `--min-bytes N` | A smaller file is short. By default only an empty one is. |
 | `--frozen-run N` | This many identical frames in a row are all frozen. The default is 2. |
@@ -61,10 +61,12 @@ Given a sensor's files, each with its time and its size and fingerprint, in any 
 - So a freeze is found even if some of its frames share their times with other files.
 - A sensor whose files are all readable, long enough and different, at different times, loses none.
 
-Given each sensor's sound frames and rejected files, and the two limits:
+Given each sensor's sound frames and rejected files, and a tolerance that's at most the gap:
 - No frame is used in two sets. Every set has a sound frame of each sensor, and spans at most the
   tolerance.
 - Within a stretch, no sensor goes longer than the allowed gap from one set to the next.
+- From a stretch's start to its end, the time from one of its frames to the next is never longer
+  than the allowed gap.
 - No other matching that keeps the frames in order has more sets, and every set is in one stretch.
 - A stretch ends only when no set of later frames could follow its last one in time. Rarely,
   another choice of frames for its own sets would have made it longer.
@@ -80,6 +82,7 @@ Given each sensor's sound frames and rejected files, and the two limits:
 
 And also:
 - Converting the limits to the names' unit doesn't change which spans are within them.
+- No survey is made with a tolerance that's longer than the gap, in the names' unit.
 - Sifting, matching, blaming and adding up always end, and never panic or overflow.
 - The program only reads files. The compiler checks that.
 
@@ -94,6 +97,7 @@ And also:
 - Tested: which folder and extensions a refusal names, and that no frame's name is left out.
 - Tested: reading the options, the size of each unit, handing the listings to the proved steps,
   writing their answers into both reports, and the exit codes.
-- Checked as it runs: the program reads only in the folders that it's given.
+- Checked as it runs: the program reads only in the folders that it's given, and the tolerance as
+  given is at most the gap as given.
 
 It doesn't decode frames, so a full-sized file that holds garbage passes as sound.

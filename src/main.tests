@@ -392,6 +392,14 @@ test "swapped limits are refused, by the times as given, and equal ones aren't" 
   })
 }
 
+test "a tolerance that's a nanosecond too long is refused in any unit" with scenarios {
+  with_drive(() => {
+    command = "cam lidar --unit {each("ns", "us", "ms", "s")} --max-gap 0s"
+    expect run_command("{command} --tolerance 1ns") == limits_refusal()
+    expect total("{command} --tolerance 0s") == "no usable stretches"
+  })
+}
+
 test "JSON has every set and every rejected file" with scenarios {
   with_drive(() => {
     write_file("cam/100.jpg", "")

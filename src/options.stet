@@ -21,7 +21,7 @@ pub data Options {
   frozen_run: List<Text>,  // this many identical frames in a row are frozen (2 by default)
   extension: List<Text>,   // only files with this extension, or with none if it's "", are frames
   json: Bool,              // print JSON, with the files of every set and every rejected file
-}
+} where tolerance.ns <= max_gap.ns, "--tolerance can't be longer than --max-gap"
 
 pub Options is cli.Cli {
   folders as "FOLDER",

@@ -40,8 +40,11 @@ test "the report counts every file, and lists every stretch" {
 }
 
 test "time that two stretches share is counted once" {
-  sensors = [sensor("cam", [(0, 1), (200, 2)]), sensor("lidar", [(300, 1), (400, 2)])]
-  expect report_on(sensors, 300).ends_with("2 stretches, 0.4s in all\n")
+  // The stretches are from 0 to 150, and from 100 to 250.
+  cam = sensor("cam", [(0, 1), (200, 2)])
+  lidar = sensor("lidar", [(150, 1), (250, 2)])
+  radar = sensor("radar", [(0, 1), (100, 2)])
+  expect report_on([cam, lidar, radar], 150).ends_with("2 stretches, 0.25s in all\n")
 }
 
 test "a name can't send commands to the terminal" {

@@ -46,6 +46,7 @@ spec fn Survey.time(self, set: Int, sensor: Int) -> Int {
 pub fn of(sensors: List<Sensor>, limits: Limits) -> Survey {
   require sensors.size > 0
   proved require every sensor in sensors { sensor.has_one_extension() }
+  proved require limits.tolerance <= limits.max_gap
   spec count = sensors.size
   claim never panics
   claim terminates
