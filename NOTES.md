@@ -1,27 +1,7 @@
 # Notes
 
 ## Open questions about the spec
-- **Must stretches be as long as any matching could make them?** Today a set's frames are never
-  chosen again, so a stretch can end where earlier frames in its last sets would have let it go on.
-  That was 1 of over 30,000 endings on simulated drives. Avoiding it takes a search that backtracks.
-- **Should a frame be rejected if it can't be told from a frozen one?** Today it passes as sound:
-  if its only copy is unreadable (the exit code is 3), or if it's being rewritten with the same size
-  and date, as through a memory mapping (there may be no sign).
-- **Should a frame's contents be checked?** Today they aren't, so a lone full-sized file of zeros
-  is sound, and so are two old pictures that take turns.
-- **Should a silence take the blame from a loss just before it?** Today it does, since no stretch
-  could outlast it. Say that a camera drops its frame at 500, and so ends a stretch at 400. A lidar
-  that fell silent after a good frame at 500 is blamed, and the camera isn't named.
-- **Is the first frame of a frozen run good?** It may be, but the spec rejects "runs", so all of
-  the run is rejected, and two identical frames are a run unless `--frozen-run` says more.
-- **What is a gap measured between?** Between a sensor's frames in two neighboring sets, for every
-  sensor. That is the strictest reading: measured from set to set, a gap is never longer.
-- **Which sensor ended a stretch, if none of them fell silent?** The spec assumes that there is
-  one. When two clocks drift apart there isn't, and the program names its best guess. With two
-  sensors, it may blame a harmless loss of one when the other's clock jumped. A sensor that writes
-  in bursts seems to lose frames between them, and may be blamed for another's loss.
-- **Which of two files with the same time is the frame?** Neither is used. One may be a sidecar
-  that keeps changing while the picture is frozen.
+None.
 
 ## Rules that must always hold
 1. No frame is used in two matched sets.
@@ -36,11 +16,14 @@
 
 ## Other rules
 - A span or a gap that's exactly at its limit is allowed.
+- A gap is measured for each sensor, between its frames in two neighboring sets.
 - The tolerance and the allowed gap are compared as given, whatever `--unit` is, and may be equal.
 - A stretch runs from its earliest frame to its latest, and may have just one set. With a wide
   tolerance and three or more sensors, two stretches can overlap. The total counts that time once.
 - Of several frames within the tolerance, a set takes the latest that follows the set before in
   time, if any does, and costs no later set. That needn't be the nearest.
+- A set's frames aren't chosen again to make a stretch longer.
+- All of a frozen run is rejected, even its first frame, and so are all files that share a time.
 - Identical means byte for byte. A short, duplicate or unreadable file doesn't interrupt a run,
   and a duplicate that's identical to the run's frames counts toward its length.
 - A file has one flaw: the first of unreadable, short, duplicate and frozen that applies.
@@ -62,8 +45,10 @@
      cleared, if the sensors that lost none still agreed; or else
   3. a sensor without which the others agreed, as out of step. If there are several, or none, it's
      the one whose wait strayed furthest from its median.
-- There, "first" goes by the sensor's last sound frame before the fault. A tie goes to the earlier
-  wait, and then to the folder that was given first. Waits within the next stretch don't count.
+- A silence takes the blame even from a loss just before it, since no stretch could outlast it. If
+  a camera drops its frame at 500, and a lidar falls silent after one at 500, the lidar is blamed.
+- In the blame, "first" goes by the sensor's last sound frame before the fault. A tie goes to the
+  earlier wait, and then to the folder that was given first. Waits in the next stretch don't count.
 - A sensor is cleared if a set would have followed had the others that aren't cleared lost nothing.
   The last to lose a frame is tried first. A lost frame was due at a rejected file's time, or at
   even steps through the wait, as near to the median as fit. The cause is the blamed sensor's first

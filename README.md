@@ -38,13 +38,23 @@ rejected as duplicates. Links, pipes and folders that are named like frames coun
 
 If a folder's frames would have different extensions, as when it has sidecars, there is no survey
 until `--extension` chooses one. Capitals matter, and having no extension is a kind of its own.
-A folder that holds only sidecars still passes, unless `--extension` is given.
 
 It exits with 0 if it found a stretch, and 1 if it found none. 2 means that there is no survey, as
 after a wrong option, and 3 that there is one but some files couldn't be read.
 
 Four hours of four sensors, in 1.3 million small files that were cached, took 6 seconds and 300 MB
 on four cores. It reads 4 KB of each file, and the rest only if another file looks the same.
+
+## Limits
+- A folder that holds only sidecars still passes, unless `--extension` is given.
+- The survey is for recordings that are finished. A frame that can't be told from a frozen one
+  passes: if its only copy is unreadable (the exit code is 3), or if it's being rewritten with the
+  same size and date, as through a memory mapping (there may be no sign).
+- Contents aren't decoded or checked. A full-sized file of garbage or zeros is sound, and so are two
+  old pictures that take turns.
+- If no sensor fell silent, the blame is a best guess, by the rules in NOTES.md. When two clocks
+  drift apart, one is still named. With two sensors, a harmless loss of one may be blamed when the
+  other's clock jumped. A sensor that writes in bursts may be blamed for another's loss.
 
 ## What's proved
 Of a name:
@@ -89,8 +99,7 @@ And also:
 ## What's only tested, or checked as it runs
 - Tested: which sensor is blamed if none fell silent, against a plain model of the rules in
   NOTES.md, on drives with one planted fault, and on steady drives where any sensor loses frames,
-  in which mending the blamed one has to help. With a sensor that's out of step or writes in bursts,
-  the blame is a best guess, most of all with two sensors.
+  in which mending the blamed one has to help.
 - Tested: listing the folders, that files have equal fingerprints (by SHA-256) just if they're
   identical, and that a file which changes while it's read is unreadable. A change that keeps the
   file's size and date may be missed.
@@ -99,5 +108,3 @@ And also:
   writing their answers into both reports, and the exit codes.
 - Checked as it runs: the program reads only in the folders that it's given, and the tolerance as
   given is at most the gap as given.
-
-It doesn't decode frames, so a full-sized file that holds garbage passes as sound.

@@ -78,7 +78,7 @@ test "a sensor that writes in bursts can seem to lose billions of frames, and th
   expect endings_of(tracks, Limits { tolerance: 0, max_gap: period })[0] == ending(1, :missing)
 }
 
-// NOTES.md asks whether this should be so. Sensor 1 cost the set at 500.
+// Sensor 1 cost the set at 500.
 test "a silence takes the blame from a loss just before it" {
   expect first_ending([steady(100, 600, 800), steady(25, 500, 500)]) == ending(0, :missing)
 }

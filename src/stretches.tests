@@ -24,8 +24,7 @@ test "a stretch ends if every choice of frame opens a gap" {
   expect stretches_of([[0, 90, 110, 200], [0, 100, 200]], 10, 105) == [(0, 1), (2, 2)]
 }
 
-// NOTES.md asks whether this should be so. The frames at 10, 20 and 10, then 50, 40 and 30, and
-// then 90, 70 and 70 would make one stretch.
+// The frames at 10, 20 and 10, then 50, 40 and 30, and then 90, 70 and 70 would make one stretch.
 test "a stretch can end where another choice of its frames would have gone on" {
   expect stretches_of([[10, 50, 90], [20, 40, 70, 100], [10, 30, 70, 80]], 20, 40)
     == [(0, 0), (1, 2)]
