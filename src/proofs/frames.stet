@@ -71,17 +71,6 @@ proof fn run_is_counted(
 
   claim run_length(capture, captures, whole)
     == captures[from..to].count(file => file.contents == capture.contents)
-
-  count_is_within(captures, from, to, file => is_in_run(capture, file, whole))
-}
-
-proof fn count_is_within(captures: [Capture], from: Int, to: Int, f: fn(Capture) -> Bool) {
-  require 0 <= from <= to <= captures.size
-  require every i in 0..captures.size {
-    if f(captures[i]) { from <= i < to }
-  }
-
-  claim captures.count(f) == captures[from..to].count(f)
 }
 
 proof fn two_are_counted(captures: [Capture], i: Int, j: Int, f: fn(Capture) -> Bool) {
