@@ -47,6 +47,7 @@ on four cores. It reads 4 KB of each file, and the rest only if another file loo
 
 ## Limits
 - A folder that holds only sidecars still passes, unless `--extension` is given.
+- `--extension` can't choose an extension that has `=` in it, since the last `=` ends a folder's name.
 - The survey is for recordings that are finished. A frame that can't be told from a frozen one
   passes: if its only copy is unreadable (the exit code is 3), or if it's being rewritten with the
   same size and date, as through a memory mapping (there may be no sign).
