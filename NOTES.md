@@ -9,10 +9,14 @@ None.
 3. A stretch never bridges a gap longer than the allowed one. From its start to its end, the time
    from one of its frames to the next is never longer than that.
 4. A short file, or a frame of a frozen run, is never in a set.
-5. A frame's time is exactly the whole number in its name, whatever the file's dates are.
+5. A frame's time is exactly the whole number in its name, plus its offset if its sensor was given
+   one, however large they are and whatever the file's dates are. Every other rule goes by that time.
 6. No usable driving is passed over: a stretch ends only when no set could follow its last in time.
 7. The survey changes nothing in the folders.
 8. In any survey that's printed, all the frames of one sensor have the same extension.
+9. Correcting never reorders or merges a sensor's times.
+10. A survey with offsets has the same counts, sets, stretches and blame as a survey of the same
+    files renamed to their corrected times.
 
 ## Other rules
 - A span or a gap that's exactly at its limit is allowed.
@@ -37,6 +41,14 @@ None.
 - An empty `--extension` chooses `12`, but not `12.`, which is always ignored.
 - If an option is given twice for the same sensors, the last wins. So `--extension jpg --extension
   bin` allows only `bin`.
+- Every `--offset` has to be valid, even one that a later one overrides. An amount is never rounded,
+  so one with a part that's finer than a nanosecond, such as `1.5ns`, is refused. A mark's time is
+  only digits, with no extension, and is at most 2^63 - 1.
+- Offsets are checked against the names once every folder's extensions have passed, and before any
+  file is read. The refusal names the first faulty folder in the order given, and there a time
+  that's out of range comes before a clash. "Earliest" goes by uncorrected times, and of files that
+  share a time, the first by name is named.
+- Only frames can clash or be out of range. Marks may run a clock backward where it has no frames.
 - Subfolders aren't searched, and one folder can't be given twice, under any names.
 - A sensor is called by its folder, as that was typed, without a slash at the end.
 - The blame for a stretch's end looks at the allowed gap after its last set, and goes to:
