@@ -5,6 +5,14 @@ import ./matching { Time }
 pub type FrameNames { pub readonly timed: List<(Text, Time)>, pub readonly ignored: Size }
   claim have_one_extension(@timed.map(frame => frame.0))
 
+// Returns the same names, each with the time at its position in `times`.
+pub fn FrameNames.with_times(self, times: [Time]) -> FrameNames {
+  proved require times.size == @timed.size
+
+  timed = List.filled_by(times.size, at => (@timed[at].0, times[at]))
+  FrameNames { timed, ignored: @ignored }
+}
+
 // The extensions are in order. Having none is written as "".
 pub data MixedExtensions { extensions: List<Text> }
 

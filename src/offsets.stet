@@ -1,5 +1,6 @@
 // Corrects a sensor's clock. Times and amounts are all in the names' unit.
 import ./matching { Time }
+import ./names { FrameNames }
 
 // At this uncorrected time, the offset is `amount`.
 pub data Mark { time: Time, amount: Int }
@@ -63,4 +64,85 @@ spec fn is_on_line(from: Mark, to: Mark, time: Int, amount: Int) -> Bool {
   amount * width
     <= from.amount * (to.time - time) + to.amount * (time - from.time)
     < (amount + 1) * width
+}
+
+// Why a sensor's frames can't be corrected. The times are uncorrected.
+pub type Fault =
+  | out_of_range(Time)  // This frame would be before 0, or after the largest time.
+  | clash(Time, Time)   // These neighbors would get the same time, or change order.
+
+// Returns the same files, in the same order, with their corrected times. It fails with the earliest
+// frame that's out of range, or else with the earliest clash.
+pub fn Offset.correct(self, frames: FrameNames) -> FrameNames {
+  spec times = frames.timed.map(frame => frame.1)
+  claim never panics
+  claim terminates
+  claim succeeds == @suits(times)
+  claim if fails Fault(fault) { @is_earliest_fault(fault, times) }
+  claim if succeeds {
+    result.ignored == frames.ignored
+      and result.timed.size == frames.timed.size
+      and every i, (name, time) in frames.timed {
+        result.timed[i].0 == name and result.timed[i].1 == time + @at(time)
+      }
+  }
+
+  // No two times are reordered or merged, and files that shared a time still do.
+  claim if succeeds {
+    every i in 0..times.size {
+      every j in 0..times.size {
+        (result.timed[i].1 < result.timed[j].1) == (times[i] < times[j])
+      }
+    }
+  }
+
+  if @first_fault(frames.timed.map(frame => frame.1).sorted()) is some(fault) { fail fault }
+  frames.with_times(frames.timed.map(((_, time)) => Time(time + @at(time))))
+}
+
+fn Offset.first_fault(self, times: [Time]) -> Fault? {
+  proved require times.is_sorted()
+  claim (result is none) == @suits(times)
+  claim if result is some(fault) { @is_earliest_fault(fault, times) }
+
+  var corrected = List<Time>()
+  for time in times {
+    corrected.push(Time.of(i128(time) + @at(time)) else return :out_of_range(time))
+  }
+
+  for i in 1..times.size {
+    if times[i - 1] < times[i] and corrected[i - 1] >= corrected[i] {
+      return :clash(times[i - 1], times[i])
+    }
+  }
+
+  none
+}
+
+spec fn Offset.is_in_range(self, time: Time) -> Bool { 0 <= time + @at(time) < 1 << 63 }
+
+spec fn Offset.clashes(self, earlier: Time, later: Time) -> Bool {
+  earlier < later and earlier + @at(earlier) >= later + @at(later)
+}
+
+// Every corrected time is in range, and no two clash, whether or not they're neighbors.
+spec fn Offset.suits(self, times: [Time]) -> Bool {
+  (every time in times { @is_in_range(time) }) and every a in times {
+    every b in times { not @clashes(a, b) }
+  }
+}
+
+spec fn Offset.is_earliest_fault(self, fault: Fault, times: [Time]) -> Bool {
+  match fault {
+    :out_of_range(first) => times.has(first)
+      and not @is_in_range(first)
+      and every time in times { time >= first or @is_in_range(time) }
+    :clash(first, second) => times.has(first)
+      and times.has(second)
+      and @clashes(first, second)
+      and (every time in times { @is_in_range(time) and not (first < time < second) })
+      and every a in times {
+        every b in times { b > first or not @clashes(a, b) }
+      }
+  }
 }

@@ -29,3 +29,41 @@ test "the steepest and longest lines are exact" {
   expect offset_of([(0, high), (high, low)]).at(high - 1) == low + 2
   expect offset_of([(0, low), (2, high)]).at(1) == -1
 }
+
+// Returns the corrected times of the files that are frames.
+fn corrected(files: Str, marks: [(Time, Int)]) -> List<Time> {
+  frames = names.choose_frames(files.words().map(name => copy name), none)
+  offset_of(marks).correct(frames).timed.map(frame => frame.1)
+}
+
+test "files keep their order in the listing, and those that share a time still do" {
+  expect corrected("010 10 200 30 notes", [(0, -10)]) == [0, 0, 190, 20]
+  expect corrected("notes", [(0, -10)]) == []
+}
+
+test "a corrected time may be at either end of the range, but not past it" {
+  high = Int.max_value()
+  expect corrected("0", [(0, high)]) == [high]
+  expect corrected("{high}", [(0, -high)]) == [0]
+  expect corrected("0 10 2", [(0, high)]) fails Fault.out_of_range(2)
+  expect corrected("10 20 9", [(0, -11)]) fails Fault.out_of_range(9)
+  expect corrected("{high}", [(0, Int.min_value())]) fails Fault.out_of_range(_)
+}
+
+test "the earliest neighbors that would merge or change order are refused" {
+  expect corrected("100 200 80 90", [(90, 0), (100, -9)]) == [91, 191, 80, 90]
+  expect corrected("100 200 80 90", [(90, 0), (100, each(-10, -30))]) fails Fault.clash(90, 100)
+  expect corrected("100 200 80 90", [(80, 200), (200, 0)]) fails Fault.clash(80, 90)
+}
+
+test "rounding alone can merge two frames" {
+  expect corrected("100 101", [(100, 0), (1000, -1)]) fails Fault.clash(100, 101)
+}
+
+test "a clock may run backward between its frames" {
+  expect corrected("100 300", [(200, 0), (201, -150)]) == [100, 150]
+}
+
+test "a time that's out of range comes before an earlier clash" {
+  expect corrected("10 20 30", [(10, 0), (20, -10), (30, -31)]) fails Fault.out_of_range(30)
+}
