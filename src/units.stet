@@ -1,4 +1,5 @@
 // The unit of the times in the names.
+import time { NanoDuration }
 import ./matching { Span }
 
 pub table Unit | nanoseconds: Int | places: Int {
@@ -16,6 +17,38 @@ pub fn Unit.limit(self, nanoseconds: Span) -> Span {
   claim every span: Span { (span <= result) == (span * @nanoseconds <= nanoseconds) }
 
   nanoseconds / @nanoseconds
+}
+
+pub type AmountError = malformed | not_whole
+
+// Reads a length of time that may have a sign, such as "-0.025s", as a number of this unit. Unlike
+// a limit, an amount can't be rounded, since it's added to times.
+pub fn Unit.amount(self, text: Str) -> Int {
+  length = NanoDuration.parse(text) catch _ { fail AmountError.malformed }
+  if length.ns % @nanoseconds != 0 or splits_a_nanosecond(text) { fail AmountError.not_whole }
+  length.ns / @nanoseconds
+}
+
+const number_chars = ascii_set("0123456789.")
+
+// `NanoDuration.parse` drops what's finer than a nanosecond, so this looks at each fraction in a
+// text that it has accepted.
+fn splits_a_nanosecond(text: Str) -> Bool {
+  for rest in text.split('.').list()[1..] {
+    digits = rest[..rest.bytes.find_where(c => not c.is_digit()) else rest.size]
+    symbol = rest[digits.size..].split_in(number_chars).first() else ""
+    scale = NanoDuration.parse("1{symbol}") catch _ { panic("a number is followed by a unit") }
+
+    // Long multiplication, from the last digit. No digit of the product may be left behind.
+    var carry = 0
+    for digit in reverse digits.bytes {
+      product = carry + Int(digit - '0') * scale.ns
+      if product % 10 != 0 { return true }
+      carry = product / 10
+    }
+  }
+
+  false
 }
 
 // Returns a span in seconds, exactly, as in "1.25s".
