@@ -5,7 +5,9 @@ import system
 import ./folders
 import ./frames
 import ./json_report
+import ./matching { Time }
 import ./names { FrameNames, MixedExtensions }
+import ./offsets { Fault }
 import ./options { Options, SensorOptions }
 import ./report
 import ./survey { Sensor }
@@ -22,7 +24,9 @@ fn run(given: Options) -> Exit {
   opened = open_folders(given.folders)
 
   // A refusal comes before any file is read, which can take minutes.
-  all_chosen = List.filled_by(opened.size, at => frame_names(opened[at], wanted[at]))
+  var all_chosen = List.filled_by(opened.size, at => frame_names(opened[at], wanted[at]))
+  for at, edit chosen in all_chosen { correct_times(edit chosen, wanted[at]) }
+
   var sensors = List<Sensor>(), has_unreadable = false
   for at, chosen in take all_chosen {
     invariant every sensor in sensors { sensor.has_one_extension() }
@@ -78,6 +82,27 @@ fn frame_names(folder: io.Folder, sensor: SensorOptions) -> FrameNames {
     problem = "{sensor.name} has frames with different extensions ({kinds.join(", ")})"
     fail cli.invalid("stretches", "{system.unquoted_line(problem)}, so choose one with --extension")
   }
+}
+
+// Every later step takes a file's time from here, and uses its name only to read and report it.
+fn correct_times(edit chosen: FrameNames, sensor: SensorOptions) {
+  offset = sensor.offset else return
+  chosen = offset.correct(chosen) catch Fault(fault) {
+    problem = match fault {
+      :out_of_range(time) => "put {name_at(chosen, time)} outside the times from 0 to 2^63 - 1"
+      :clash(earlier, later) =>
+        "put {name_at(chosen, later)} at or before {name_at(chosen, earlier)}"
+    }
+
+    fail cli.invalid(
+      "stretches",
+      system.unquoted_line("--offset for {sensor.name} would {problem}"),
+    )
+  }
+}
+
+fn name_at(chosen: FrameNames, time: Time) -> Text {
+  chosen.timed.first_where(frame => frame.1 == time)?.0 else panic("a fault is at a frame's time")
 }
 
 fn main() -> u8 {

@@ -525,3 +525,133 @@ test "the command agrees with a plain model" (ticks: Ticks) with scenarios {
     expect outcome.exit_code == if expected.is_empty() { 1 } else { 0 }
   })
 }
+
+// The camera takes 30 frames a second, and the lidar stamps its sweeps 25 ms late.
+fn record_late_lidar() {
+  write_files("cam", "1000.jpg 1033.jpg 1067.jpg 1100.jpg 1133.jpg 1167.jpg 1200.jpg 1233.jpg")
+  write_files("lidar", "1025.bin 1125.bin 1225.bin")
+}
+
+// Returns the files of every set, as in "0.jpg 10.bin".
+fn sets_of(arguments: Str) -> List<Text> {
+  found = json.decode<json_report.Report>(run_command("{arguments} --json").stdout)
+  found.stretches.flat_map(stretch => stretch.sets).map(set => set.join(" "))
+}
+
+test "an offset pairs each sweep with the right picture" with scenarios {
+  scenarios.run(main, autostart: false, () => {
+    record_late_lidar()
+    expect sets_of(usual) == ["1033.jpg 1025.bin", "1133.jpg 1125.bin", "1233.jpg 1225.bin"]
+    offsets = each(
+      "--offset lidar=-25ms",
+      "--offset cam=25ms",
+      "--offset lidar=1s --offset cam=+0.02s --offset lidar/=-5000us",
+      "--offset lidar=-25ms@9223372036854775807",
+      "--offset lidar=1s@7 --offset lidar=-25ms@007",
+    )
+    expect sets_of("{usual} {offsets}")
+      == ["1000.jpg 1025.bin", "1100.jpg 1125.bin", "1200.jpg 1225.bin"]
+  })
+}
+
+test "a folder with = or @ in its name can have an offset" with scenarios {
+  with_drive(() => {
+    write_files("side=left@2", "150.jpg")
+    expect sets_of("{usual} side=left@2 --offset side=left@2=-50ms{each("", "@3")}")
+      == ["100.jpg 110.bin 150.jpg"]
+  })
+}
+
+test "a malformed offset is refused, even if a later one overrides it" with scenarios {
+  with_drive(() => {
+    value = each(
+      "5ms",
+      "5ms@100",
+      "lidar",
+      "lidar=",
+      "lidar=5",
+      "lidar=@100",
+      "lidar=5ms@",
+      "lidar=5ms@-1",
+      "lidar=5ms@+1",
+      "lidar=5ms@1.5",
+      "lidar=5ms@1s",
+      "lidar=5ms@110.bin",
+      "lidar=5ms@1@2",
+      "lidar=5ms@9223372036854775808",
+      "lidar=9223372036854775808ns",
+    )
+    outcome = run_command("{usual} --offset {value} --offset lidar=0s")
+    expect CommandResult { ..outcome, stderr: outcome.stderr.replace(`"`, "") }
+      == refusal("--offset: {value} isn't like lidar=-25ms or lidar=-25ms@1000 (see --help)")
+  })
+}
+
+test "an offset needs a known folder, a whole amount and one form" with scenarios {
+  with_drive(() => {
+    expect run_command("{usual} --offset radar=5ms")
+      == refusal("--offset: radar isn't one of the folders (see --help)")
+    expect run_command("{usual} --offset =5ms")
+      == refusal(`--offset: "" isn't one of the folders (see --help)`)
+    expect run_command("{usual} --offset lidar=-2500us{each("", "@0")}")
+      == refusal("--offset: -2500us isn't a whole number of ms (see --help)")
+    expect run_command("{usual} --unit ns --offset lidar=1.5ns")
+      == refusal("--offset: 1.5ns isn't a whole number of ns (see --help)")
+    both = each("lidar=0s --offset lidar/=0s@0", "lidar=1s@5 --offset lidar=1s")
+    expect run_command("{usual} --offset {both}")
+      == refusal("--offset: lidar has both a plain offset and a mark (see --help)")
+  })
+}
+
+fn range_refusal(folder: Str, file: Str) -> CommandResult {
+  refusal(
+    "--offset for {folder} would put {file} outside the times from 0 to 2^63 - 1 (see --help)"
+  )
+}
+
+fn clash_refusal(folder: Str, earlier: Str, later: Str) -> CommandResult {
+  refusal("--offset for {folder} would put {later} at or before {earlier} (see --help)")
+}
+
+test "the earliest file whose corrected time is out of range is named" with scenarios {
+  scenarios.run(main, autostart: false, () => {
+    write_files("cam", "0.jpg 100.jpg")
+    write_files("lidar", "24.bin 124.bin")
+    expect run_command("{usual} --offset lidar={each("-25ms", "-1s")}")
+      == range_refusal("lidar", "24.bin")
+    write_files("cam", "9223372036854775806.jpg 9223372036854775807.jpg")
+    expect run_command("{usual} --offset cam=1ms")
+      == range_refusal("cam", "9223372036854775807.jpg")
+    expect run_command("{usual} --offset lidar=-1s --offset cam=2ms")
+      == range_refusal("cam", "9223372036854775806.jpg")
+  })
+}
+
+test "the earliest files that clash are named, even if they'd be rejected" with scenarios {
+  scenarios.run(main, autostart: false, () => {
+    write_files("cam", "1000.jpg 1100.jpg 1200.jpg")
+    write_files("lidar", "1004.bin 1104.bin")
+    write_file("lidar/1204.bin", "")
+    command = "{usual} --offset lidar=0ms@1104 --offset lidar=-100ms@1204"
+    expect run_command(command) == clash_refusal("lidar", "1104.bin", "1204.bin")
+    write_files("lidar", "01104.bin 1150.bin/inner")
+    expect run_command(command) == clash_refusal("lidar", "01104.bin", "1150.bin")
+  })
+}
+
+test "ignored names are never out of range" with scenarios {
+  with_drive(() => {
+    write_files("lidar", "5.json 5.bin.part")
+    expect total("{usual} --extension lidar=bin --offset lidar=-10ms") == "1 stretch, 0.2s in all"
+  })
+}
+
+// Reading the camera's files would report one on standard error.
+test "the last sensor's offset is refused before any file is read" with scenarios {
+  with_drive(() => {
+    write_file("cam/300.jpg/inner", "")
+    expect run_command("{usual} --offset lidar=-11ms") == range_refusal("lidar", "10.bin")
+    expect run_command("{usual} --offset lidar=1s@10 --offset lidar=0s@11")
+      == clash_refusal("lidar", "10.bin", "110.bin")
+  })
+}

@@ -2,7 +2,8 @@
 import cli
 import time { NanoDuration }
 import ./frames { RunLength, Standards }
-import ./matching { Span }
+import ./matching { Span, Time }
+import ./offsets { Mark, Offset }
 import ./stretches { Limits }
 import ./units { Unit }
 
@@ -20,7 +21,9 @@ pub data Options {
   min_bytes: List<Text>,   // a smaller file is short (1 by default)
   frozen_run: List<Text>,  // this many identical frames in a row are frozen (2 by default)
   extension: List<Text>,   // only files with this extension, or with none if it's "", are frames
-  json: Bool,              // print JSON, with the files of every set and every rejected file
+  // add to one sensor's times, as in lidar=-25ms, or lidar=-25ms@TIME for a mark
+  offset: List<Text>,
+  json: Bool,  // print JSON, with the files of every set and every rejected file
 } where tolerance.ns <= max_gap.ns, "--tolerance can't be longer than --max-gap"
 
 pub Options is cli.Cli {
@@ -41,7 +44,7 @@ pub fn Options.limits(self) -> Limits {
 }
 
 // How one sensor's folder is read.
-pub data SensorOptions { name: Text, extension: Text?, standards: Standards }
+pub data SensorOptions { name: Text, extension: Text?, standards: Standards, offset: Offset? }
 
 // Returns the options of each folder. Fails with a `cli.Error` if any is invalid.
 pub fn Options.sensors(self) -> List<SensorOptions> {
@@ -62,11 +65,13 @@ pub fn Options.sensors(self) -> List<SensorOptions> {
   )
   extensions =
     per_sensor<Text>("--extension", @extension, names, "an extension, such as jpg", parse_extension)
+  all_offsets = offsets_of(@offset, names, @unit)
 
   List.filled_by(names.size, at => SensorOptions {
     name: names[at],
     extension: extensions[at],
     standards: Standards { min_bytes: min_bytes[at] else 1, frozen_run: frozen_runs[at] else 2 },
+    offset: all_offsets[at],
   })
 }
 
@@ -103,11 +108,57 @@ fn per_sensor<T: Copy + Owned>(
     if after is none {
       general = value
     } else {
-      sensor = names.find(sensor_name(before))
-        else fail cli.invalid("stretches", "{option}: {before} isn't one of the folders")
-      specific[sensor] = value
+      specific[find_sensor(option, before, names)] = value
     }
   }
 
   specific.map(value => value else general)
+}
+
+fn find_sensor(option: Literal, folder: Str, names: [Text]) -> Int {
+  names.find(sensor_name(folder))
+    else fail cli.invalid("stretches", "{option}: {folder} isn't one of the folders")
+}
+
+// One use of --offset. It's a mark if it has a time, and otherwise a plain offset.
+data GivenOffset { sensor: Int, amount: Int, time: Time? }
+
+// Returns each sensor's offset, if it was given one.
+fn offsets_of(values: [Text], names: [Text], unit: Unit) -> List<Offset?> {
+  given = values.map(value => parse_offset(value, names, unit))
+  List.filled_by(names.size, sensor => {
+    own = given.filter(each => each.sensor == sensor)
+    if own.is_empty() { return none }
+    if own.any(each => each.time is none) and own.any(each => each.time is not none) {
+      fail cli.invalid("stretches", "--offset: {names[sensor]} has both a plain offset and a mark")
+    }
+
+    // A plain offset is a lone mark, whose time makes no difference.
+    some(Offset(own.map(each => Mark { time: each.time else 0, amount: each.amount })))
+  })
+}
+
+// Reads FOLDER=AMOUNT or FOLDER=AMOUNT@TIME. A folder's name may have = or @ in it.
+fn parse_offset(value: Str, names: [Text], unit: Unit) -> GivenOffset {
+  (folder, some(rest)) = value.cut_last('=') else fail malformed_offset(value)
+  (length, digits) = rest.cut('@')
+  amount = unit.amount(length) catch e {
+    fail match e {
+      :malformed => malformed_offset(value)
+      :not_whole =>
+        cli.invalid("stretches", "--offset: {length} isn't a whole number of {unit.name}")
+    }
+  }
+
+  time: Time? = if digits is some(written) {
+    Time(written.parse_digits(10) else fail malformed_offset(value))
+  } else {
+    none
+  }
+
+  GivenOffset { sensor: find_sensor("--offset", folder, names), amount, time }
+}
+
+fn malformed_offset(value: Str) -> cli.Error {
+  cli.invalid("stretches", "--offset: {value} isn't like lidar=-25ms or lidar=-25ms@1000")
 }
