@@ -7,7 +7,7 @@ import ./frames
 import ./json_report
 import ./matching { Time }
 import ./names { FrameNames, MixedExtensions }
-import ./offsets { Fault }
+import ./offsets { Correction, Fault }
 import ./options { Options, SensorOptions }
 import ./report
 import ./survey { Sensor }
@@ -25,7 +25,8 @@ fn run(given: Options) -> Exit {
 
   // A refusal comes before any file is read, which can take minutes.
   var all_chosen = List.filled_by(opened.size, at => frame_names(opened[at], wanted[at]))
-  for at, edit chosen in all_chosen { correct_times(edit chosen, wanted[at]) }
+  var corrections = List<Correction?>()
+  for at, edit chosen in all_chosen { corrections.push(correct_times(edit chosen, wanted[at])) }
 
   var sensors = List<Sensor>(), has_unreadable = false
   for at, chosen in take all_chosen {
@@ -40,7 +41,7 @@ fn run(given: Options) -> Exit {
     }
 
     files = frames.sift(listing.captures, standards)
-    sensors.push(Sensor { name, files, ignored: listing.ignored })
+    sensors.push(Sensor { name, files, ignored: listing.ignored, correction: corrections[at] })
   }
 
   found = survey.of(sensors, given.limits())
@@ -85,8 +86,9 @@ fn frame_names(folder: io.Folder, sensor: SensorOptions) -> FrameNames {
 }
 
 // Every later step takes a file's time from here, and uses its name only to read and report it.
-fn correct_times(edit chosen: FrameNames, sensor: SensorOptions) {
-  offset = sensor.offset else return
+fn correct_times(edit chosen: FrameNames, sensor: SensorOptions) -> Correction? {
+  offset = try sensor.offset
+  correction = offset.correction(chosen)
   chosen = offset.correct(chosen) catch Fault(fault) {
     problem = match fault {
       :out_of_range(time) => "put {name_at(chosen, time)} outside the times from 0 to 2^63 - 1"
@@ -99,6 +101,8 @@ fn correct_times(edit chosen: FrameNames, sensor: SensorOptions) {
       system.unquoted_line("--offset for {sensor.name} would {problem}"),
     )
   }
+
+  correction
 }
 
 fn name_at(chosen: FrameNames, time: Time) -> Text {

@@ -655,3 +655,92 @@ test "the last sensor's offset is refused before any file is read" with scenario
       == clash_refusal("lidar", "10.bin", "110.bin")
   })
 }
+
+test "a line under the sensor table gives a plain offset" with scenarios {
+  scenarios.run(main, autostart: false, () => {
+    record_late_lidar()
+    expect run_command("{usual} --offset lidar=-25ms") == CommandResult {
+      stdout: """
+        sensor  files  matched  unmatched  short  frozen  duplicate  unreadable  ignored
+        cam         8        3          5      0       0          0           0        0
+        lidar       3        3          0      0       0          0           0        0
+        lidar corrected by -0.025s
+
+        start   end  length  sets  ended by  why
+         1000  1200    0.2s     3  lidar     no more frames (also silent: cam)
+
+        1 stretch, 0.2s in all
+
+        """,
+    }
+  })
+}
+
+test "after a clock jumps, the blame goes by corrected times and real names" with scenarios {
+  scenarios.run(main, autostart: false, () => {
+    write_files("cam", "1000.jpg 1100.jpg 1200.jpg 1300.jpg 1400.jpg 1500.jpg 1600.jpg")
+    write_files("lidar", "1004.bin 1104.bin 2204.bin 2304.bin 2504.bin 2604.bin")
+    write_file("lidar/2404.bin", "")
+    expect run_command("{usual} --offset lidar=0ms@1104 --offset lidar=-1s@2204") == CommandResult {
+      stdout: """
+        sensor  files  matched  unmatched  short  frozen  duplicate  unreadable  ignored
+        cam         7        6          1      0       0          0           0        0
+        lidar       7        6          0      1       0          0           0        0
+        lidar corrected by 0s to -1s
+
+        start   end  length  sets  ended by  why
+         1000  1304  0.304s     4  lidar     short at 2404.bin
+         1500  1604  0.104s     2  cam       no more frames (also silent: lidar)
+
+        2 stretches, 0.408s in all
+
+        """,
+    }
+  })
+}
+
+test "each sensor's last offsets win, and a rejected file counts for its line" with scenarios {
+  scenarios.run(main, autostart: false, () => {
+    write_files("cam", "0.jpg 100.jpg 200.jpg")
+    write_files("lidar", "30.bin 130.bin 230.bin 0230.bin notes.txt")
+    write_files("radar", "20.bin 120.bin 220.bin")
+    write_file("radar/420.bin", "")
+    given = "radar=9ms@320 lidar=5ms radar=0s@220 cam/=+0.02s lidar=-10000us radar=4ms@320"
+    offsets = given.words().map(value => "--offset {value}").join(" ")
+    expect run_command("{usual} radar {offsets}") == CommandResult {
+      stdout: """
+        sensor  files  matched  unmatched  short  frozen  duplicate  unreadable  ignored
+        cam         3        2          1      0       0          0           0        0
+        lidar       5        2          0      0       0          2           0        1
+        radar       4        2          1      1       0          0           0        0
+        cam corrected by +0.02s
+        lidar corrected by -0.01s
+        radar corrected by 0s to +0.004s
+
+        start  end  length  sets  ended by  why
+           20  120    0.1s     2  lidar     duplicate at 0230.bin (also silent: cam, radar)
+
+        1 stretch, 0.1s in all
+
+        """,
+    }
+  })
+}
+
+fn correction_lines(arguments: Str) -> List<Text> {
+  lines = run_command(arguments).stdout.lines()
+  lines.filter(line => line.contains("corrected")).map(line => copy line)
+}
+
+test "the line goes by the earliest and latest frames, and needs one" with scenarios {
+  with_drive(() => {
+    write_file("lidar/1000.bin", "")
+    write_files("radar", "notes.txt")
+    expect correction_lines("{usual} --offset lidar=-0s") == ["lidar corrected by 0s"]
+    expect correction_lines("{usual} --offset lidar=0s@0 --offset lidar=2s@2000")
+      == ["lidar corrected by +0.01s to +1s"]
+    bulge = "--offset cam=1ms@0 --offset cam=9ms@100 --offset cam=1ms@200"
+    expect correction_lines("{usual} radar {bulge} --offset radar=-1s")
+      == ["cam corrected by +0.001s"]
+  })
+}

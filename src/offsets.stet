@@ -66,6 +66,15 @@ spec fn is_on_line(from: Mark, to: Mark, time: Int, amount: Int) -> Bool {
     < (amount + 1) * width
 }
 
+// The offsets at a sensor's earliest and latest frames.
+pub data Correction { first: Int, last: Int }
+
+// Returns none if there are no frames. Their times have to be the uncorrected ones.
+pub fn Offset.correction(self, frames: FrameNames) -> Correction? {
+  times = frames.timed.map(frame => frame.1)
+  Correction { first: @at(try times.min()), last: @at(try times.max()) }
+}
+
 // Why a sensor's frames can't be corrected. The times are uncorrected.
 pub type Fault =
   | out_of_range(Time)  // This frame would be before 0, or after the largest time.

@@ -6,7 +6,7 @@ import ./survey { Survey }
 import ./units { Unit }
 
 pub fn text(survey: Survey, unit: Unit) -> Text {
-  "{sensor_table(survey)}\n{stretch_table(survey, unit)}"
+  "{sensor_table(survey)}{corrections(survey, unit)}\n{stretch_table(survey, unit)}"
 }
 
 fn sensor_table(survey: Survey) -> Text {
@@ -27,6 +27,20 @@ fn sensor_table(survey: Survey) -> Text {
   }
 
   unicode.format_table(rows, [Align.left] + List.filled(rows[0].size - 1, Align.right))
+}
+
+// The lines go through a table, so that a name is made safe to print just as it is above them.
+fn corrections(survey: Survey, unit: Unit) -> Text {
+  var rows = List<List<Text>>()
+  for sensor in survey.sensors {
+    correction = sensor.correction else continue
+    first = unit.signed_seconds(correction.first)
+    last = unit.signed_seconds(correction.last)
+    amounts = if correction.first == correction.last { first } else { "{first} to {last}" }
+    rows.push(["{sensor.name} corrected by {amounts}"])
+  }
+
+  unicode.format_table(rows, [])
 }
 
 fn stretch_table(survey: Survey, unit: Unit) -> Text {

@@ -1,5 +1,6 @@
 import ./frames { Capture, Fingerprint, Standards }
 import ./matching { Time }
+import ./offsets
 import ./stretches { Limits }
 import ./survey { Sensor }
 
@@ -49,4 +50,10 @@ test "time that two stretches share is counted once" {
 
 test "a name can't send commands to the terminal" {
   expect not report_on([sensor("\u{1b}[2J", [(0, 1)])], 0).contains("\u{1b}")
+}
+
+test "nor can it in the line about its correction" {
+  correction = offsets.Correction { first: 1, last: 1 }
+  report = report_on([Sensor { ..sensor("\u{1b}[2J", [(1, 1)]), correction }], 0)
+  expect report.lines()[2] == "\u{fffd}[2J corrected by +0.001s"
 }

@@ -3,12 +3,14 @@ import ./endings { Ending, Track }
 import ./frames { Frame, Sifted }
 import ./matching { FrameSet, Timeline }
 import ./names
+import ./offsets { Correction }
 import ./stretches { Limits, Stretch }
 
 part proofs/survey
 
-// `ignored` is how many names in its folder have no time.
-pub data Sensor { name: Text, files: Sifted, ignored: Size }
+// `ignored` is how many names in its folder have no time. The files' times already include any
+// `correction`, which is only for the report.
+pub data Sensor { name: Text, files: Sifted, ignored: Size, correction: Correction? = none }
 
 // Its files, sound or rejected, are of one kind, so a sidecar can't stand in for a missing frame.
 pub spec fn Sensor.has_one_extension(self) -> Bool {

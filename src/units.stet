@@ -59,8 +59,17 @@ pub fn Unit.seconds(self, span: Int) -> Text {
   "{span / per_second}.{fraction.zero_pad(@places).trim_end_chars("0")}s"
 }
 
+// Returns an amount in seconds, exactly, as in "+1.25s". Zero has no sign.
+pub fn Unit.signed_seconds(self, amount: Int) -> Text {
+  sign = if amount < 0 { "-" } else if amount > 0 { "+" } else { "" }
+  "{sign}{@seconds(amount.abs())}"
+}
+
 expect Unit.ms.limit(1_999_999) == 1
 expect Unit.ns.seconds(10_000_000_001) == "10.000000001s"
 expect Unit.us.seconds(1_250_000) == "1.25s"
 expect Unit.ms.seconds(20_000) == "20s"
 expect Unit.s.seconds(0) == "0s"
+expect Unit.ms.signed_seconds(-25) == "-0.025s"
+expect Unit.us.signed_seconds(1_250_000) == "+1.25s"
+expect Unit.ns.signed_seconds(0) == "0s"
