@@ -2,6 +2,7 @@
 import json { Json, QuotedInt }
 import ./endings { Ending }
 import ./frames { Flaw }
+import ./stretches { Stretch }
 import ./survey { Sensor, Survey }
 import ./units { Unit }
 
@@ -11,21 +12,23 @@ pub data Report is Json { unit: Unit, sensors: List<SensorReport>, stretches: Li
 pub data SensorReport { name: Text, sound: Int, ignored: Int, rejected: List<RejectReport> }
 pub data RejectReport { file: Text, flaw: Flaw }
 
-// Each set has a file's name for each sensor, in the order of `sensors`.
+// Each set has a file's name for each sensor, in the order of `sensors`. If any offset was given,
+// `times` has those files' corrected times, which their names no longer tell.
 pub data StretchReport {
   start: QuotedInt,
   end: QuotedInt,
   ended_by: EndingReport,
   sets: List<List<Text>>,
+  times: List<List<QuotedInt>>?,
 }
 
 pub data EndingReport { sensor: Text, cause: Text, file: Text?, also_silent: List<Text> }
 
-pub fn text(survey: Survey, unit: Unit) -> Text {
+pub fn text(survey: Survey, unit: Unit, has_offsets: Bool) -> Text {
   report = Report {
     unit,
     sensors: survey.sensors.map(sensor_report),
-    stretches: List.filled_by(survey.stretches.size, at => stretch_report(survey, at)),
+    stretches: List.filled_by(survey.stretches.size, at => stretch_report(survey, at, has_offsets)),
   }
 
   "{json.encode(report)}\n"
@@ -42,7 +45,7 @@ fn sensor_report(sensor: Sensor) -> SensorReport {
   }
 }
 
-fn stretch_report(survey: Survey, at: Int) -> StretchReport {
+fn stretch_report(survey: Survey, at: Int, has_offsets: Bool) -> StretchReport {
   stretch = survey.stretches[at]
   (start, end) = survey.period(stretch)
   var sets = List<List<Text>>()
@@ -50,8 +53,18 @@ fn stretch_report(survey: Survey, at: Int) -> StretchReport {
     sets.push(List.filled_by(survey.sensors.size, sensor => survey.frame(set, sensor).name))
   }
 
+  times = if has_offsets { times_of(survey, stretch) } else { none }
   ended_by = ending_report(survey, survey.endings[at])
-  StretchReport { start: QuotedInt(start), end: QuotedInt(end), ended_by, sets }
+  StretchReport { start: QuotedInt(start), end: QuotedInt(end), ended_by, sets, times }
+}
+
+fn times_of(survey: Survey, stretch: Stretch) -> List<List<QuotedInt>> {
+  var times = List<List<QuotedInt>>()
+  for set in stretch.first..=stretch.last {
+    times.push(List.filled_by(survey.sensors.size, s => QuotedInt(survey.frame(set, s).time)))
+  }
+
+  times
 }
 
 fn ending_report(survey: Survey, ending: Ending) -> EndingReport {

@@ -46,7 +46,7 @@ fn run(given: Options) -> Exit {
 
   found = survey.of(sensors, given.limits())
   output = if given.json {
-    json_report.text(found, given.unit)
+    json_report.text(found, given.unit, has_offsets: not given.offset.is_empty())
   } else {
     report.text(found, given.unit)
   }

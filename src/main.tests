@@ -744,3 +744,53 @@ test "the line goes by the earliest and latest frames, and needs one" with scena
       == ["cam corrected by +0.001s"]
   })
 }
+
+test "with an offset, JSON has each frame's corrected time" with scenarios {
+  scenarios.run(main, autostart: false, () => {
+    write_files("cam", "1000.jpg 1100.jpg 1200.jpg 1300.jpg 1400.jpg")
+    write_files("lidar", "1020.bin 1122.bin 1233.bin 1345.bin 1451.bin")
+    expected = [
+      `{"unit":"ms","sensors":[{"name":"cam","sound":5,"ignored":0,"rejected":[]},`,
+      `{"name":"lidar","sound":5,"ignored":0,"rejected":[]}],`,
+      `"stretches":[{"start":"1000","end":"1401",`,
+      `"ended_by":{"sensor":"cam","cause":"stopped","also_silent":["lidar"]},`,
+      `"sets":[["1000.jpg","1020.bin"],["1100.jpg","1122.bin"],["1200.jpg","1233.bin"],`,
+      `["1300.jpg","1345.bin"],["1400.jpg","1451.bin"]],`,
+      `"times":[["1000","1000"],["1100","1099"],["1200","1199"],["1300","1300"],["1400","1401"]]}]}`,
+    ]
+    marks = "--offset lidar=-50ms@1400 --offset lidar=-20ms@1100"
+    expect run_command("{usual} --tolerance 2ms --json {marks}")
+      == CommandResult { stdout: "{expected.join("")}\n" }
+  })
+}
+
+test "an hour's drift is corrected to the nanosecond" with scenarios {
+  scenarios.run(main, autostart: false, () => {
+    write_files("cam", "1798763381122222217.jpg 1798763381221222218.jpg")
+    write_files("lidar", "1798763400123456789.bin 1798763400223456790.bin")
+    expected = [
+      `{"unit":"ns","sensors":[{"name":"cam","sound":2,"ignored":0,"rejected":[]},`,
+      `{"name":"lidar","sound":2,"ignored":0,"rejected":[]}],`,
+      `"stretches":[{"start":"1798763381122222217","end":"1798763381221222218",`,
+      `"ended_by":{"sensor":"cam","cause":"stopped","also_silent":["lidar"]},`,
+      `"sets":[["1798763381122222217.jpg","1798763400123456789.bin"],`,
+      `["1798763381221222218.jpg","1798763400223456790.bin"]],`,
+      `"times":[["1798763381122222217","1798763381122222217"],`,
+      `["1798763381221222218","1798763381221222218"]]}]}`,
+    ]
+    command = "cam lidar --unit ns --tolerance 0s --max-gap 150ms --json"
+    first = "--offset lidar=-1000000007ns@1798761600000000000"
+    last = "--offset lidar=-37000000001ns@1798765200000000000"
+    expect run_command("{command} {first} {last}")
+      == CommandResult { stdout: "{expected.join("")}\n" }
+  })
+}
+
+test "even an offset of zero gives every stretch its times" with scenarios {
+  with_drive(() => {
+    write_file("cam/100.jpg", "")
+    found = json.decode<json_report.Report>(run_command("{usual} --json --offset cam=0").stdout)
+    expect found.stretches.map(stretch => json.encode(stretch.times))
+      == [`[["0","10"]]`, `[["200","210"]]`]
+  })
+}
