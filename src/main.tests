@@ -794,3 +794,126 @@ test "even an offset of zero gives every stretch its times" with scenarios {
       == [`[["0","10"]]`, `[["200","210"]]`]
   })
 }
+
+test "duplicates are listed by their real names, whatever their corrected time" with scenarios {
+  scenarios.run(main, autostart: false, () => {
+    write_files("cam", "04 004")
+    outcome = run_command("cam --unit ms --tolerance 0s --max-gap 1s --json --offset cam=-4ms")
+    expect camera_rejects(outcome) == ["004 duplicate", "04 duplicate"]
+  })
+}
+
+// A small sensor with a wrong clock. Files that hold the same letter are identical.
+type Reading = Int where 4 <= it <= 24
+type Amount = Int where -6 <= it <= 6
+type Holding = own | also_own | a | b | empty | unreadable
+type ClockFiles = List<(Reading, Holding)> where it.size <= 7
+type ClockMarks = List<(Reading, Amount)> where it.size <= 3
+data WrongClock { files: ClockFiles, marks: ClockMarks }
+
+// A plain model of the offset, which looks through the marks as they were given.
+fn WrongClock.corrected(self, time: Int) -> Int {
+  latest_first = @marks.reversed()
+  before = latest_first.filter(mark => mark.0 <= time).min_by(mark => time - mark.0)
+  after = latest_first.filter(mark => mark.0 > time).min_by(mark => mark.0 - time)
+  (from, low) = (before else after) else return time
+  (to, high) = after else return time + low
+  if from == to { return time + low }
+
+  var amount = 6
+  while amount * (to - from) > low * (to - time) + high * (time - from) { amount -= 1 }
+  time + amount
+}
+
+// Each file has its own number of leading zeros, so two can share a time.
+fn clock_name(position: Int, time: Int) -> Text { time.zero_pad(2 + position) }
+
+// Writes the files into `folder`, each named by what `renamed` makes of its time.
+fn WrongClock.write(self, folder: Str, renamed: fn(Int) -> Int) {
+  write_file("{folder}/notes.txt", "")
+  for at, (time, holding) in @files {
+    path = "{folder}/{clock_name(at, renamed(time))}"
+    match holding {
+      :own | :also_own => write_file(path, "picture {at}")
+      :a | :b => write_file(path, holding.name)
+      :empty => write_file(path, "")
+      :unreadable => write_file("{path}/inner", "")
+    }
+  }
+}
+
+fn WrongClock.refusal(self, folder: Str) -> CommandResult? {
+  files = List.filled_by(@files.size, at => (@files[at].0, clock_name(at, @files[at].0))).sorted()
+  if files.first_where(file => @corrected(file.0) < 0) is some((_, name)) {
+    return range_refusal(folder, name)
+  }
+
+  for (time, name) in files {
+    if files.first_where(file => file.0 > time) is some((next, next_name))
+        and @corrected(next) <= @corrected(time) {
+      return clash_refusal(folder, name, next_name)
+    }
+  }
+
+  none
+}
+
+// Returns the name that a file has once it's renamed to its corrected time.
+fn WrongClock.rename(self, name: Str) -> Text {
+  @corrected(name.to_int() else panic("a frame's name")).zero_pad(name.size)
+}
+
+test "a survey with offsets is that of the renamed files, or is refused" (
+  cam: WrongClock,
+  lidar: WrongClock,
+) with scenarios {
+  scenarios.run(main, autostart: false, () => {
+    limits = "--unit ms --tolerance 3ms --max-gap 5ms --json"
+    clocks = [("cam", cam), ("lidar", lidar)]
+    var command = "cam lidar {limits}"
+    for (folder, clock) in clocks {
+      clock.write(folder, time => time)
+      for (time, amount) in clock.marks { command.add(" --offset {folder}={amount}ms@{time}") }
+    }
+
+    outcome = run_command(command)
+    if (cam.refusal("cam") else lidar.refusal("lidar")) is some(refused) {
+      expect outcome == refused
+      return
+    }
+
+    for (folder, clock) in clocks { clock.write("new/{folder}", time => clock.corrected(time)) }
+    plain = run_command("new/cam new/lidar {limits}")
+    expect outcome.exit_code == plain.exit_code
+
+    var found = json.decode<json_report.Report>(outcome.stdout)
+    for s, edit sensor in found.sensors {
+      sensor.name = "new/{sensor.name}"
+      for edit reject in sensor.rejected { reject.file = clocks[s].1.rename(reject.file) }
+
+      // Files that share a time are listed by name, and renaming can change that order.
+      expect sensor.rejected.map(reject => reject.file.to_int() else panic("a time")).is_sorted()
+      sensor.rejected.sort_by(
+        reject => (reject.file.to_int() else panic("a time"), reject.file[..])
+      )
+    }
+
+    for edit stretch in found.stretches {
+      for edit set in stretch.sets { set = [cam.rename(set[0]), lidar.rename(set[1])] }
+      times = stretch.times.take().map(sets => sets.map(set => set.map(time => some(Int(time)))))
+      if cam.marks.is_empty() and lidar.marks.is_empty() {
+        expect times is none
+      } else {
+        expect times == stretch.sets.map(set => set.map(name => name.to_int()))
+      }
+
+      edit ending = stretch.ended_by
+      blamed = if ending.sensor == "cam" { cam } else { lidar }
+      ending.file = ending.file.map(file => blamed.rename(file))
+      ending.sensor = "new/{ending.sensor}"
+      ending.also_silent = ending.also_silent.map(name => "new/{name}")
+    }
+
+    expect found == json.decode<json_report.Report>(plain.stdout)
+  })
+}
