@@ -1,5 +1,8 @@
 #!/usr/bin/env python3
-"""Surveys a long drive that has known faults. The argument is its length in minutes."""
+"""Surveys a long drive that has known faults, and then again with a wrong clock for the lidar.
+
+The argument is its length in minutes.
+"""
 import json
 import os
 import random
@@ -39,12 +42,16 @@ random.seed(1)
 for sensor, rate in RATES.items():
     record(sensor, rate)
 
-options = "--unit ns --tolerance 5ms --max-gap 250ms --json".split()
-began = time.monotonic()
-output = subprocess.run([os.environ["PROGRAM"], *RATES, *options], check=True, stdout=subprocess.PIPE)
-print(f"surveyed {MINUTES} minutes in {time.monotonic() - began:.1f}s")
 
-stretches = json.loads(output.stdout)["stretches"]
+def survey(offsets):
+    options = "--unit ns --tolerance 5ms --max-gap 250ms --json".split() + offsets
+    began = time.monotonic()
+    output = subprocess.run([os.environ["PROGRAM"], *RATES, *options], check=True, stdout=subprocess.PIPE)
+    print(f"surveyed {MINUTES} minutes with {len(offsets)} marks in {time.monotonic() - began:.1f}s")
+    return json.loads(output.stdout)["stretches"]
+
+
+stretches = survey([])
 endings = [(each["ended_by"]["sensor"], each["ended_by"]["cause"]) for each in stretches]
 assert endings[:-1] == [fault_in(minute) for minute in range(MINUTES)], endings
 assert endings[-1][1] == "stopped", endings
@@ -56,3 +63,31 @@ for stretch in stretches:
     assert all(max(times) - min(times) <= 5_000_000 for times in sets)
     for times, next_times in zip(sets, sets[1:]):
         assert all(0 < b - a <= 250_000_000 for a, b in zip(times, next_times))
+
+
+def stamp(taken):
+    """What a clock reads if it starts 25 ms late, and gains 30 parts in a million."""
+    return taken + 25_000_000 + (taken - START) * 30 // 10**6
+
+
+for name in os.listdir("lidar"):
+    os.rename(f"lidar/{name}", f"lidar/{stamp(int(name.split('.')[0]))}.bin")
+
+# There is a mark for every second, in no order.
+marked = [START + second * SECOND for second in range(MINUTES * 60 + 1)]
+random.shuffle(marked)
+corrected = survey([f"--offset=lidar={taken - stamp(taken)}ns@{stamp(taken)}" for taken in marked])
+
+# The marks lie on one straight line, which gives each of the lidar's corrected times exactly.
+lidar = list(RATES).index("lidar")
+assert len(corrected) == len(stretches)
+for stretch, original in zip(corrected, stretches):
+    assert stretch["ended_by"]["sensor"] == original["ended_by"]["sensor"]
+    assert stretch["ended_by"]["cause"] == original["ended_by"]["cause"]
+    assert len(stretch["sets"]) == len(stretch["times"]) == len(original["sets"])
+    for names, times, original_names in zip(stretch["sets"], stretch["times"], original["sets"]):
+        expected = [int(name.split(".")[0]) for name in original_names]
+        reading = stamp(expected[lidar])
+        assert names == [*original_names[:lidar], f"{reading}.bin", *original_names[lidar + 1 :]]
+        expected[lidar] = reading - 25_000_000 + (START + 25_000_000 - reading) * 30 // 1_000_030
+        assert times == [str(each) for each in expected]
