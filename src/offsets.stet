@@ -2,6 +2,8 @@
 import ./matching { Time }
 import ./names { FrameNames }
 
+part proofs/offsets
+
 // At this uncorrected time, the offset is `amount`.
 pub data Mark { time: Time, amount: Int }
 
@@ -105,27 +107,47 @@ pub fn Offset.correct(self, frames: FrameNames) -> FrameNames {
     }
   }
 
-  if @first_fault(frames.timed.map(frame => frame.1).sorted()) is some(fault) { fail fault }
+  in_order = frames.timed.map(frame => frame.1).sorted()
+  if @first_fault(in_order) is some(fault) {
+    proof order_is_ignored(self, fault, in_order, times)
+    fail fault
+  }
+
   frames.with_times(frames.timed.map(((_, time)) => Time(time + @at(time))))
 }
 
 fn Offset.first_fault(self, times: [Time]) -> Fault? {
-  proved require times.is_sorted()
+  proved require is_rising(times)
   claim (result is none) == @suits(times)
   claim if result is some(fault) { @is_earliest_fault(fault, times) }
 
   var corrected = List<Time>()
-  for time in times {
+  for at, time in times {
+    invariant corrected.size == at
+    invariant every i in 0..at { corrected[i] == times[i] + @at(times[i]) }
+
     corrected.push(Time.of(i128(time) + @at(time)) else return :out_of_range(time))
   }
 
   for i in 1..times.size {
+    invariant every b in 0..min(i, times.size) {
+      every a in 0..b {
+        corrected[a] <= corrected[b] and (times[a] == times[b] or corrected[a] < corrected[b])
+      }
+    }
+
     if times[i - 1] < times[i] and corrected[i - 1] >= corrected[i] {
       return :clash(times[i - 1], times[i])
     }
   }
 
   none
+}
+
+spec fn is_rising(times: [Time]) -> Bool {
+  every j in 0..times.size {
+    every i in 0..j { times[i] <= times[j] }
+  }
 }
 
 spec fn Offset.is_in_range(self, time: Time) -> Bool { 0 <= time + @at(time) < 1 << 63 }
