@@ -130,6 +130,7 @@ fn Offset.first_fault(self, times: [Time]) -> Fault? {
   }
 
   for i in 1..times.size {
+    // It's enough to compare neighbors: if none so far clash, then no two so far do.
     invariant every b in 0..min(i, times.size) {
       every a in 0..b {
         corrected[a] <= corrected[b] and (times[a] == times[b] or corrected[a] < corrected[b])
