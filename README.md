@@ -27,6 +27,7 @@ Build it with `stet build -o tmp/stretches`. Then give it one folder for each re
 | `--min-bytes N` | A smaller file is short. By default only an empty one is. |
 | `--frozen-run N` | This many identical frames in a row are all frozen. The default is 2. |
 | `--extension EXT` | Only files with this extension are frames, as when there are sidecars. `""` chooses the names that have none. |
+| `--offset lidar=-25ms` | Corrects one sensor's clock. See "Correcting a clock". |
 | `--json` | Prints JSON, with the files of every set and every rejected file. Times are strings. |
 
 `--min-bytes`, `--frozen-run` and `--extension` also take a value for one sensor, as in
@@ -45,7 +46,33 @@ after a wrong option, and 3 that there is one but some files couldn't be read.
 Four hours of four sensors, in 1.3 million small files that were cached, took 6 seconds and 300 MB
 on four cores. It reads 4 KB of each file, and the rest only if another file looks the same.
 
+## Correcting a clock
+If a lidar stamps its frames 25 ms late, add -25 ms to each of its times:
+
+    --offset lidar=-25ms
+
+For a clock that drifts or jumps, give marks, as many as needed, in any order. After `@` comes an
+uncorrected time, written as in the sensor's names. No file need have it.
+
+    --offset lidar=-20ms@1000 --offset lidar=-50ms@4000
+
+Between neighboring marks the offset follows a straight line, rounded down to a whole `--unit`, so
+here it's -35 ms at 2500, and -21 ms at 1025. Before the earliest mark and after the latest, it stays
+at that mark's amount. Of a sensor's plain offsets, or its marks at one time, the last given wins.
+
+The whole survey goes by corrected times, and still calls files by their real names. A line under
+the sensor table gives the offsets at the sensor's earliest and latest frames, as in
+`lidar corrected by -0.02s to -0.05s`, or just one if they're equal. With `--json`, each stretch
+also has `"times"`, which is shaped like `"sets"` and holds the corrected times.
+
+There is no survey if an amount isn't a whole number of `--unit`, or a sensor has both a plain
+offset and a mark. Nor is there one if a corrected time would be below 0 or above 2^63 - 1, or two of
+a sensor's times would merge or change order. That goes by names alone, even for rejected files.
+
 ## Limits
+- The program never guesses an offset, since at 30 frames a second 25 ms late looks just like 8 ms
+  early. It has to come from calibration.
+- An offset's amount is read as a tolerance is, and so can be at most about 292 years either way.
 - A folder that holds only sidecars still passes, unless `--extension` is given.
 - `--extension` can't choose an extension that has `=` in it, since the last `=` ends a folder's name.
 - The survey is for recordings that are finished. A frame that can't be told from a frozen one
@@ -65,6 +92,14 @@ Of a name:
 Given the names in each folder:
 - They're refused for their extensions just if those that would be frames don't all have the same.
 - In any survey that's made, all of a sensor's files, sound or rejected, have the same extension.
+
+Given a sensor's marks, in the names' unit, and its frames' names and times:
+- The marks that count are the last given at each time. The offset is a mark's amount at that mark,
+  the straight line rounded down between neighbors, and level before the first and after the last.
+- Each corrected time is exactly the name's number plus its offset, and no name is changed or lost.
+- Correcting never reorders or merges times, and files that shared a time still do.
+- It's refused just if a corrected time would be out of range, or two would merge or change order.
+  The fault that's found is the earliest time out of range, or else the earliest neighbors to clash.
 
 Given a sensor's files, each with its time and its size and fingerprint, in any order:
 - A file is kept as sound just if it's readable, long enough, alone at its time, and not in a
@@ -94,7 +129,7 @@ Given each sensor's sound frames and rejected files, and a tolerance that's at m
 And also:
 - Converting the limits to the names' unit doesn't change which spans are within them.
 - No survey is made with a tolerance that's longer than the gap, in the names' unit.
-- Sifting, matching, blaming and adding up always end, and never panic or overflow.
+- Correcting, sifting, matching, blaming and adding up always end, and never panic or overflow.
 - The program only reads files. The compiler checks that.
 
 ## What's only tested, or checked as it runs
@@ -105,6 +140,9 @@ And also:
   identical, and that a file which changes while it's read is unreadable. A change that keeps the
   file's size and date may be missed.
 - Tested: which folder and extensions a refusal names, and that no frame's name is left out.
+- Tested: that a survey with offsets is that of the same files renamed to their corrected times,
+  reading an amount exactly, which files a refused offset names, that it's refused before any file is
+  read, and the offsets in the line under the sensor table.
 - Tested: reading the options, the size of each unit, handing the listings to the proved steps,
   writing their answers into both reports, and the exit codes.
 - Checked as it runs: the program reads only in the folders that it's given, and the tolerance as
