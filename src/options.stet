@@ -21,9 +21,8 @@ pub data Options {
   min_bytes: List<Text>,   // a smaller file is short (1 by default)
   frozen_run: List<Text>,  // this many identical frames in a row are frozen (2 by default)
   extension: List<Text>,   // only files with this extension, or with none if it's "", are frames
-  // add to one sensor's times, as in lidar=-25ms, or lidar=-25ms@TIME for a mark
-  offset: List<Text>,
-  json: Bool,  // print JSON, with the files of every set and every rejected file
+  offset: List<Text>,      // correct a clock: lidar=-25ms, or with marks, lidar=-25ms@1000
+  json: Bool,              // print JSON, with the files of every set and every rejected file
 } where tolerance.ns <= max_gap.ns, "--tolerance can't be longer than --max-gap"
 
 pub Options is cli.Cli {
