@@ -1,7 +1,15 @@
 # Notes
 
 ## Open questions about the spec
-None.
+- Should `--anchor` take the nearest frames even where that breaks rule 1, 2 or 6 below? Its ticket
+  asks for the nearest in every set, but doesn't name those rules, so they win. With a lidar as the
+  anchor and a tolerance of 50:
+  - Rule 1: sweeps at 1000 and 1040 are both nearest to a picture at 1021. The second takes 1080.
+  - Rule 2: a sweep at 1000 is nearest to a picture at 970 and an echo at 1030, which span 60. It
+    takes a picture at 1035.
+  - Rule 6: sweeps at 1000 and 1100 are nearest to pictures at 995 and 1110. With a gap of 110, the
+    stretch would end although a picture at 1060 could follow. The first sweep takes 1030. This rule
+    isn't in SPEC.md, so the owner may prefer the nearest picture and two stretches.
 
 ## Rules that must always hold
 1. No frame is used in two matched sets.
@@ -24,9 +32,14 @@ None.
 - The tolerance and the allowed gap are compared as given, whatever `--unit` is, and may be equal.
 - A stretch runs from its earliest frame to its latest, and may have just one set. With a wide
   tolerance and three or more sensors, two stretches can overlap. The total counts that time once.
-- Of several frames within the tolerance, a set takes the latest that follows the set before in
-  time, if any does, and costs no later set. That needn't be the nearest.
-- A set's frames aren't chosen again to make a stretch longer.
+- Without `--anchor`, of several frames within the tolerance, a set takes the latest that follows the
+  set before in time, if any does, and costs no later set. That needn't be the nearest.
+- With `--anchor`, where the nearest frames would break rule 1, 2 or 6, one of those involved gives
+  way, until the rules hold. A frame that's later than the one that its set has without the option
+  goes back to that one. Otherwise an earlier frame moves toward it, only as far as it has to.
+- A set's frames aren't chosen again to make a stretch longer, except as rule 6 needs with
+  `--anchor`. So the nearest frames do end a stretch if no set could follow them in time.
+- Only the last `--anchor` has to be one of the folders.
 - All of a frozen run is rejected, even its first frame, and so are all files that share a time.
 - Identical means byte for byte. A short, duplicate or unreadable file doesn't interrupt a run,
   and a duplicate that's identical to the run's frames counts toward its length.
