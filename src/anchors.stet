@@ -51,7 +51,7 @@ data Move { set: Int, sensor: Int, to: Int }
 // Returns a move if the set at `at` breaks a rule, by itself or with the set before it.
 fn Draft.needed_move(self, at: Int) -> Move? {
   if at == 0 { return @narrow_span(at) }
-  @separate_frames(at) else @narrow_span(at)
+  @separate_frames(at) else @narrow_span(at) else @close_gap(at)
 }
 
 // No frame is used in two sets.
@@ -75,6 +75,37 @@ fn Draft.narrow_span(self, at: Int) -> Move? {
 
   if @time(at, latest) - @time(at, earliest) <= @limits.tolerance { return none }
   @give_way(at, if @sets[at][latest] > @plain[at][latest] { latest } else { earliest })
+}
+
+// A stretch ends only when no set could follow its last in time.
+fn Draft.close_gap(self, at: Int) -> Move? {
+  set = @sets[at]
+  before = @sets[at - 1]
+  plain_before = @plain[at - 1]
+  if every s, from in before { @reaches(s, from, set[s]) } { return none }
+  follower = try stretches.latest_follower(@timelines, before, @limits)
+
+  // A frame that opened the gap, from either side, is the first to give way.
+  for s, from in before {
+    if @reaches(s, from, set[s]) { continue }
+    if set[s] > @plain[at][s] { return @give_way(at, s) }
+    if @reaches(s, plain_before[s], set[s]) { return @give_way(at - 1, s) }
+  }
+
+  // The plain sets end a stretch here too. So the follower has a frame that was freed by a move to
+  // an earlier one, or else was brought within reach by a move to a later one.
+  for s, position in follower {
+    if position <= plain_before[s] or not @reaches(s, plain_before[s], position) {
+      return @give_way(at - 1, s)
+    }
+  }
+
+  panic("no set can follow the last of a plain stretch")
+}
+
+// The sensor's frame at `to` is within the allowed gap after its frame at `from`.
+fn Draft.reaches(self, sensor: Int, from: Int, to: Int) -> Bool {
+  @timelines[sensor][to] - @timelines[sensor][from] <= @limits.max_gap
 }
 
 // A plain frame is as late as the other sets allowed, so a later one goes straight back to it. An

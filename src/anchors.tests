@@ -43,6 +43,22 @@ test "nearest frames on opposite sides don't make a set too wide" {
   expect anchored([[1000], [970, 1035], [1030]], 60) == [[1000, 970, 1030]]
 }
 
+test "the nearest frames don't end a stretch that a set could follow" {
+  timelines: List<Timeline> = [[1000, 1100], [995, 1030, 1060, 1110, 1140], [1000, 1020, 1100]]
+  expect anchored(timelines, 50, 115) == [[1000, 995, 1000], [1100, 1110, 1100]]
+  expect anchored(timelines, 50, 114) == [[1000, 1030, 1000], [1100, 1110, 1100]]
+  expect anchored([[1000, 1100], [990, 1080, 1105]], 50, 110) == [[1000, 990], [1100, 1080]]
+}
+
+// The frames at 1080 and 1035 could follow one at 995, but are a worse match than the plain one.
+test "a move doesn't free a frame for a set that's then passed over" {
+  expect anchored([[1000, 1080], [995, 1035, 1120]], 50, 82) == [[1000, 1035], [1080, 1120]]
+}
+
+test "the nearest frames may end a stretch that no set could follow" {
+  expect anchored([[1000, 1100], [995, 1030, 1130]], 50, 110) == [[1000, 995], [1100, 1130]]
+}
+
 // A sensor's positions from the nearest to `time` to the furthest, with the earlier of two first.
 fn by_nearness(times: Timeline, time: Time) -> List<Int> {
   List.filled_by(times.size, at => Int(at)).sorted_by(at => (times[at] - time).abs())
@@ -50,8 +66,16 @@ fn by_nearness(times: Timeline, time: Time) -> List<Int> {
 
 fn are_allowed(timelines: [Timeline], sets: [FrameSet], limits: Limits) -> Bool {
   possible = possible_sets(timelines, limits.tolerance)
+  for i in 1..sets.size {
+    followers = possible.filter(
+      next => comes_before(sets[i - 1], next)
+        and every s, times in timelines { times[next[s]] - times[sets[i - 1][s]] <= limits.max_gap }
+    )
+    if not comes_before(sets[i - 1], sets[i]) { return false }
+    if not followers.is_empty() and not followers.has(sets[i]) { return false }
+  }
+
   sets.all(set => possible.has(set))
-    and every i in 1..sets.size { comes_before(sets[i - 1], sets[i]) }
 }
 
 test "the sets keep the rules, are never worse, and are the nearest if those are allowed" (

@@ -31,6 +31,12 @@ pub fn first_too_late(times: Timeline, from: Int, max_gap: Span) -> Int {
   times.partition_point(time => time - times[from] <= max_gap)
 }
 
+// Returns the latest set that can follow `set`, whatever that would cost the later sets.
+pub fn latest_follower(timelines: [Timeline], set: FrameSet, limits: Limits) -> FrameSet? {
+  before = List.filled_by(timelines.size, s => first_too_late(timelines[s], set[s], limits.max_gap))
+  matching.latest_set(timelines, set, before, limits.tolerance)
+}
+
 // Returns the latest set that can follow `set`, and isn't after `bound`.
 fn next_set(timelines: [Timeline], set: FrameSet, bound: FrameSet, limits: Limits) -> FrameSet? {
   proved require timelines.size > 0 and are_in_order(timelines)
