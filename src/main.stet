@@ -21,6 +21,7 @@ table Exit             | code: u8 {
 
 fn run(given: Options) -> Exit {
   wanted = given.sensors()
+  anchor = given.anchor_sensor()
   opened = open_folders(given.folders)
 
   // A refusal comes before any file is read, which can take minutes.
@@ -44,7 +45,7 @@ fn run(given: Options) -> Exit {
     sensors.push(Sensor { name, files, ignored: listing.ignored, correction: corrections[at] })
   }
 
-  found = survey.of(sensors, given.limits())
+  found = survey.of(sensors, given.limits(), anchor)
   output = if given.json {
     json_report.text(found, given.unit, has_offsets: not given.offset.is_empty())
   } else {

@@ -22,6 +22,7 @@ pub data Options {
   frozen_run: List<Text>,  // this many identical frames in a row are frozen (2 by default)
   extension: List<Text>,   // only files with this extension, or with none if it's "", are frames
   offset: List<Text>,      // correct a clock: lidar=-25ms, or with marks, lidar=-25ms@1000
+  anchor: Text?,           // pair this sensor's frames with the others' nearest (name the slowest)
   json: Bool,              // print JSON, with the files of every set and every rejected file
 } where tolerance.ns <= max_gap.ns, "--tolerance can't be longer than --max-gap"
 
@@ -29,7 +30,8 @@ pub Options is cli.Cli {
   folders as "FOLDER",
   unit as "--unit",
   tolerance as "--tolerance TIME",
-  max_gap as "--max-gap TIME"
+  max_gap as "--max-gap TIME",
+  anchor as "--anchor FOLDER"
 }
 
 pub fn Options.limits(self) -> Limits {
@@ -47,7 +49,7 @@ pub data SensorOptions { name: Text, extension: Text?, standards: Standards, off
 
 // Returns the options of each folder. Fails with a `cli.Error` if any is invalid.
 pub fn Options.sensors(self) -> List<SensorOptions> {
-  names = @folders.map(folder => sensor_name(folder.text()))
+  names = @sensor_names()
   min_bytes = per_sensor<Size>(
     "--min-bytes",
     @min_bytes,
@@ -73,6 +75,12 @@ pub fn Options.sensors(self) -> List<SensorOptions> {
     offset: all_offsets[at],
   })
 }
+
+// Returns the anchor's position among the folders, if one was named. Fails with a `cli.Error` if it
+// isn't one of them.
+pub fn Options.anchor_sensor(self) -> Int? { find_sensor("--anchor", try @anchor, @sensor_names()) }
+
+fn Options.sensor_names(self) -> List<Text> { @folders.map(folder => sensor_name(folder.text())) }
 
 // A shell adds a slash when it completes a folder's name.
 fn sensor_name(folder: Str) -> Text {

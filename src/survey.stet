@@ -1,4 +1,5 @@
 // Puts the survey together, from each sensor's sifted files.
+import ./anchors
 import ./endings { Ending, Track }
 import ./frames { Frame, Sifted }
 import ./matching { FrameSet, Timeline }
@@ -45,8 +46,10 @@ spec fn Survey.time(self, set: Int, sensor: Int) -> Int {
   @sensors[sensor].files.sound[@sets[set][sensor]].time
 }
 
-pub fn of(sensors: List<Sensor>, limits: Limits) -> Survey {
+// `anchor` is the position of the sensor whose frames are paired with the others' nearest.
+pub fn of(sensors: List<Sensor>, limits: Limits, anchor: Int? = none) -> Survey {
   require sensors.size > 0
+  require if anchor is some(sensor) { 0 <= sensor < sensors.size }
   proved require every sensor in sensors { sensor.has_one_extension() }
   proved require limits.tolerance <= limits.max_gap
   spec count = sensors.size
@@ -119,7 +122,8 @@ pub fn of(sensors: List<Sensor>, limits: Limits) -> Survey {
   }
 
   timelines = timelines_of(sensors)
-  sets = stretches.choose_sets(timelines, limits)
+  var sets = stretches.choose_sets(timelines, limits)
+  if anchor is some(sensor) { sets = anchors.nearest_sets(timelines, sets, sensor, limits) }
   found = stretches.split(timelines, sets, limits)
   tracks = tracks_of(sensors)
   explained = found.map(
