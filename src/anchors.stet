@@ -1,10 +1,44 @@
 // Pairs the frames of one sensor, the anchor, with the other sensors' nearest frames.
-import ./matching { FrameSet, Time, Timeline }
-import ./stretches { Limits }
+import ./matching { AnySets, FrameSet, Time, Timeline, are_in_order, is_before, is_matched }
+import ./stretches { Limits, keep_the_rules, follows_if_any_can }
+
+part proofs/anchors
+
+// Every earlier frame is further from `time` than the one at `position`, and no later one is
+// nearer.
+spec fn is_nearest(times: [Time], position: Int, time: Int) -> Bool {
+  0 <= position < times.size and every other in 0..times.size {
+    excess = (times[other] - time).abs() - (times[position] - time).abs()
+    if other < position { excess > 0 } else { excess >= 0 }
+  }
+}
+
+// For each of the anchor's frames in `plain`, `sets` has every sensor's nearest frame.
+pub spec fn are_nearest(
+  timelines: [Timeline],
+  sets: [FrameSet],
+  plain: [FrameSet],
+  anchor: Int,
+) -> Bool {
+  sets.size == plain.size and every i, set in sets {
+    set.size == timelines.size and every s, times in timelines {
+      is_nearest(times, set[s], timelines[anchor][plain[i][anchor]])
+    }
+  }
+}
+
+// The set has the same frame of the anchor as `plain`, and none that's further from it.
+pub spec fn is_no_worse(timelines: [Timeline], set: [Int], plain: [Int], anchor: Int) -> Bool {
+  time = timelines[anchor][plain[anchor]]
+  set.size == timelines.size and set[anchor] == plain[anchor] and every s, times in timelines {
+    0 <= set[s] < times.size and (times[set[s]] - time).abs() <= (times[plain[s]] - time).abs()
+  }
+}
 
 // Returns the position of the frame that's nearest to `time`, or of two, the earlier.
 fn nearest(times: Timeline, time: Time) -> Int {
-  require times.size > 0
+  proved require times.size > 0
+  claim if matching.is_in_order(times) { is_nearest(times, result, time) }
 
   after = times.partition_point(each => each < time)
   if after == 0 { return 0 }
@@ -27,18 +61,47 @@ pub fn nearest_sets(
   anchor: Int,
   limits: Limits,
 ) -> List<FrameSet> {
+  proved require 0 <= anchor < timelines.size and are_in_order(timelines)
+  proved require keep_the_rules(timelines, plain, limits)
+  claim keep_the_rules(timelines, result, limits)
+  claim result.size == plain.size
+  claim every i, set in result { is_no_worse(timelines, set, plain[i], anchor) }
+  claim every wanted: AnySets {
+    if are_nearest(timelines, wanted.sets, plain, anchor)
+        and keep_the_rules(timelines, wanted.sets, limits) {
+      result == wanted.sets
+    }
+  }
+
   var sets =
     plain.map(set => timelines.map(times => nearest(times, timelines[anchor][set[anchor]])))
+  spec start = sets
+  prove are_nearest(timelines, start, plain, anchor)
+  prove every wanted: AnySets {
+    if are_nearest(timelines, wanted.sets, plain, anchor) { wanted.sets == start }
+  } by {
+    nearest_are_unique(timelines, wanted.sets, start, plain, anchor)
+  }
+
   var at = 0
   while at < sets.size {
+    decreases (steps_between(sets, plain), sets.size - at)
+    invariant sets.size == plain.size and 0 <= at <= sets.size
+    invariant every i, set in sets { is_no_worse(timelines, set, plain[i], anchor) }
+    invariant every i in 0..at { keeps_the_rules_at(timelines, sets, i, limits) }
+    invariant if keep_the_rules(timelines, start, limits) { sets == start }
+
     if (Draft { timelines, plain, sets, limits }).needed_move(at) is some(move) {
+      spec unmoved = sets
       sets[move.set][move.sensor] = move.to
+      proof move_takes_a_step(unmoved, sets, plain, move)
       at = move.set
     } else {
       at += 1
     }
   }
 
+  proof neighbors_give_order(sets, sets.size)
   sets
 }
 
@@ -50,12 +113,21 @@ data Move { set: Int, sensor: Int, to: Int }
 
 // Returns a move if the set at `at` breaks a rule, by itself or with the set before it.
 fn Draft.needed_move(self, at: Int) -> Move? {
+  proved require @is_valid() and 0 <= at < @sets.size
+  proved require at == 0 or is_matched(@timelines, @sets[at - 1], @limits.tolerance)
+  claim (result is none) == keeps_the_rules_at(@timelines, @sets, at, @limits)
+  claim if result is some(move) { move.set <= at and move.leads(@sets, @plain) }
+
   if at == 0 { return @narrow_span(at) }
   @separate_frames(at) else @narrow_span(at) else @close_gap(at)
 }
 
 // No frame is used in two sets.
 fn Draft.separate_frames(self, at: Int) -> Move? {
+  proved require @is_valid() and 0 < at < @sets.size
+  claim (result is none) == is_before(@sets[at - 1], @sets[at])
+  claim if result is some(move) { move.set <= at and move.leads(@sets, @plain) }
+
   for sensor, taken in @sets[at - 1] {
     if taken < @sets[at][sensor] { continue }
     if taken > @plain[at - 1][sensor] { return @give_way(at - 1, sensor) }
@@ -67,8 +139,14 @@ fn Draft.separate_frames(self, at: Int) -> Move? {
 
 // No set spans more than the tolerance.
 fn Draft.narrow_span(self, at: Int) -> Move? {
+  proved require @is_valid() and 0 <= at < @sets.size
+  claim (result is none) == is_matched(@timelines, @sets[at], @limits.tolerance)
+  claim if result is some(move) { move.set <= at and move.leads(@sets, @plain) }
+
   var earliest = 0, latest = 0
   for sensor in 0..@timelines.size {
+    invariant every s in 0..sensor { @time(at, earliest) <= @time(at, s) <= @time(at, latest) }
+
     if @time(at, sensor) < @time(at, earliest) { earliest = sensor }
     if @time(at, sensor) > @time(at, latest) { latest = sensor }
   }
@@ -79,6 +157,12 @@ fn Draft.narrow_span(self, at: Int) -> Move? {
 
 // A stretch ends only when no set could follow its last in time.
 fn Draft.close_gap(self, at: Int) -> Move? {
+  proved require @is_valid() and 0 < at < @sets.size
+  proved require is_matched(@timelines, @sets[at - 1], @limits.tolerance)
+  claim (result is none) == follows_if_any_can(@timelines, @sets[at - 1], @sets[at], @limits)
+  claim if result is some(move) { move.set <= at and move.leads(@sets, @plain) }
+  claim never panics
+
   set = @sets[at]
   before = @sets[at - 1]
   plain_before = @plain[at - 1]

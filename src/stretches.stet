@@ -33,6 +33,13 @@ pub fn first_too_late(times: Timeline, from: Int, max_gap: Span) -> Int {
 
 // Returns the latest set that can follow `set`, whatever that would cost the later sets.
 pub fn latest_follower(timelines: [Timeline], set: FrameSet, limits: Limits) -> FrameSet? {
+  proved require timelines.size > 0 and are_in_order(timelines)
+  proved require is_matched(timelines, set, limits.tolerance)
+  claim if result is some(next) { can_follow(timelines, set, next, limits) }
+  claim every other: FrameSet {
+    if can_follow(timelines, set, other, limits) { result is not none }
+  }
+
   before = List.filled_by(timelines.size, s => first_too_late(timelines[s], set[s], limits.max_gap))
   matching.latest_set(timelines, set, before, limits.tolerance)
 }
@@ -105,18 +112,38 @@ pub fn choose_sets(timelines: [Timeline], limits: Limits) -> List<FrameSet> {
     sets.push(next else bound)
   }
 
-  // A set after the last would make a longer matching than the longest.
-  prove every other: FrameSet {
+  proof nothing_follows_the_last(timelines, sets, limits)
+  sets
+}
+
+// A set after the last would make a longer matching than the longest.
+pub proof fn nothing_follows_the_last(timelines: [Timeline], sets: [FrameSet], limits: Limits) {
+  require is_matching(timelines, sets, limits.tolerance)
+  require every other: matching.AnySets {
+    if is_matching(timelines, other.sets, limits.tolerance) { other.sets.size <= sets.size }
+  }
+
+  claim every other: FrameSet {
     if sets.size > 0 and can_follow(timelines, sets[sets.size - 1], other, limits) { false }
   } by {
     spec longer = matching.AnySets { sets: sets + [other] }
     prove is_matching(timelines, longer.sets, limits.tolerance)
   }
-
-  sets
 }
 
-spec fn follows_if_any_can(timelines: [Timeline], set: [Int], next: [Int], limits: Limits) -> Bool {
+// No frame is in two sets, no set is too wide, and there's a long gap only where no set could
+// follow.
+pub spec fn keep_the_rules(timelines: [Timeline], sets: [FrameSet], limits: Limits) -> Bool {
+  is_matching(timelines, sets, limits.tolerance)
+    and every i in 1..sets.size { follows_if_any_can(timelines, sets[i - 1], sets[i], limits) }
+}
+
+pub spec fn follows_if_any_can(
+  timelines: [Timeline],
+  set: [Int],
+  next: [Int],
+  limits: Limits,
+) -> Bool {
   every other: FrameSet {
     if can_follow(timelines, set, other, limits) {
       is_in_time(timelines, set, next, limits.max_gap)

@@ -121,9 +121,33 @@ pub fn of(sensors: List<Sensor>, limits: Limits, anchor: Int? = none) -> Survey 
     gap.has_cause(ending) and gap.blames_first_silence(ending) and gap.lists_the_silent(ending)
   }
 
+  // An anchor costs no set, keeps its own frames, and makes no match worse.
+  spec plain = stretches.choose_sets(timelines_of(sensors), limits)
+  claim if anchor is some(sensor) {
+    result.sets.size == plain.size and every i, set in result.sets {
+      anchors.is_no_worse(timelines_of(sensors), set, plain[i], sensor)
+    }
+  } else {
+    result.sets == plain
+  }
+
+  // The sets have the frames nearest to the anchor's, unless those would break a rule above.
+  claim every wanted: matching.AnySets {
+    if anchor is some(sensor)
+        and anchors.are_nearest(timelines_of(sensors), wanted.sets, plain, sensor)
+        and stretches.keep_the_rules(timelines_of(sensors), wanted.sets, limits) {
+      result.sets == wanted.sets
+    }
+  }
+
   timelines = timelines_of(sensors)
   var sets = stretches.choose_sets(timelines, limits)
   if anchor is some(sensor) { sets = anchors.nearest_sets(timelines, sets, sensor, limits) }
+  proof stretches.nothing_follows_the_last(timelines, sets, limits)
+  prove every i in 0..sets.size - 1 {
+    stretches.follows_if_any_can(timelines, sets[i], sets[i + 1], limits)
+  }
+
   found = stretches.split(timelines, sets, limits)
   tracks = tracks_of(sensors)
   explained = found.map(
