@@ -100,10 +100,13 @@ pub fn choose_sets(timelines: [Timeline], limits: Limits) -> List<FrameSet> {
   var sets = List<FrameSet>()
   for at, bound in bounds {
     invariant sets.size == at
+
+    // No set is after its bound, so the next bound is always left to fall back on.
     invariant every i in 0..at {
       is_matched(timelines, sets[i], limits.tolerance) and is_at_or_before(sets[i], bounds[i])
     }
 
+    // No frame is used twice.
     invariant every j in 0..at {
       every i in 0..j { is_before(sets[i], sets[j]) }
     }

@@ -91,10 +91,4 @@ proof fn nearest_are_unique(
 
   require are_nearest(timelines, a, plain, anchor), are_nearest(timelines, b, plain, anchor)
   claim a == b
-
-  prove every i in 0..a.size {
-    every s in 0..timelines.size { a[i][s] == b[i][s] }
-  }
-
-  prove every i in 0..a.size { a[i] == b[i] }
 }
