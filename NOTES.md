@@ -36,7 +36,7 @@
   set before in time, if any does, and costs no later set. That needn't be the nearest.
 - With `--anchor`, where the nearest frames would break rule 1, 2 or 6, one of those involved gives
   way, until the rules hold. A frame that's later than the one that its set has without the option
-  goes back to that one. Otherwise an earlier frame moves toward it, only as far as it has to.
+  goes back to that one. Otherwise an earlier frame moves toward it, a frame at a time.
 - A set's frames aren't chosen again to make a stretch longer, except as rule 6 needs with
   `--anchor`. So the nearest frames do end a stretch if no set could follow them in time.
 - Only the last `--anchor` has to be one of the folders.

@@ -28,6 +28,7 @@ Build it with `stet build -o tmp/stretches`. Then give it one folder for each re
 | `--frozen-run N` | This many identical frames in a row are all frozen. The default is 2. |
 | `--extension EXT` | Only files with this extension are frames, as when there are sidecars. `""` chooses the names that have none. |
 | `--offset lidar=-25ms` | Corrects one sensor's clock. See "Correcting a clock". |
+| `--anchor lidar` | Pairs this sensor's frames with the others' nearest. See "Pairing with the nearest frames". |
 | `--json` | Prints JSON, with the files of every set and every rejected file. Times are strings. |
 
 `--min-bytes`, `--frozen-run` and `--extension` also take a value for one sensor, as in
@@ -69,7 +70,31 @@ There is no survey if an amount isn't a whole number of `--unit`, or a sensor ha
 offset and a mark. Nor is there one if a corrected time would be below 0 or above 2^63 - 1, or two of
 a sensor's times would merge or change order. That goes by names alone, even for rejected files.
 
+## Pairing with the nearest frames
+If a sensor has several frames within the tolerance, a set usually takes the latest. Say that a
+lidar sweeps at 1001, 1101 and 1201, and a camera takes pictures at 1000, 1033, 1067, 1100 and so
+on. With `--tolerance 50ms`, the sweeps are paired with 1033, 1133 and 1233. This pairs them with
+1000, 1100 and 1200 instead:
+
+    $ ./stretches cam lidar --unit ms --tolerance 50ms --max-gap 250ms --anchor lidar
+
+**Name the slowest sensor.** The anchor keeps the frames that it has in the sets without the option,
+so a fast one would keep its late frames. Every other sensor gives its sound frame that's nearest to
+the anchor's, by corrected times, or the earlier of two that are equally near. There are as many
+sets as before, and no frame is further from the anchor's than it was. The stretches and their blame
+go by the new sets, so two stretches may join, or one may divide. The last `--anchor` wins.
+
+A set goes without a nearest frame only if the nearest frames would:
+- put one frame in two sets,
+- make a set span more than the tolerance, as two on opposite sides of the anchor's can, or
+- end a stretch although a set could follow it within `--max-gap`.
+
+There a frame gives way toward the one that the set has without the option, which can displace its
+neighbors in turn. Neither report marks those sets.
+
 ## Limits
+- Where frames give way to keep a stretch from ending, `--anchor` doesn't search for the best
+  choice. Rarely, a nearer frame would have done.
 - The program never guesses an offset, since at 30 frames a second 25 ms late looks just like 8 ms
   early. It has to come from calibration.
 - An offset's amount is read as a tolerance is, and so can be at most about 292 years either way.
@@ -107,7 +132,8 @@ Given a sensor's files, each with its time and its size and fingerprint, in any 
 - So a freeze is found even if some of its frames share their times with other files.
 - A sensor whose files are all readable, long enough and different, at different times, loses none.
 
-Given each sensor's sound frames and rejected files, and a tolerance that's at most the gap:
+Given each sensor's sound frames and rejected files, and a tolerance that's at most the gap, with or
+without an anchor:
 - No frame is used in two sets. Every set has a sound frame of each sensor, and spans at most the
   tolerance.
 - Within a stretch, no sensor goes longer than the allowed gap from one set to the next.
@@ -116,6 +142,11 @@ Given each sensor's sound frames and rejected files, and a tolerance that's at m
 - No other matching that keeps the frames in order has more sets, and every set is in one stretch.
 - A stretch ends only when no set of later frames could follow its last one in time. Rarely,
   another choice of frames for its own sets would have made it longer.
+- With an anchor there are as many sets as without, and the anchor has the same frames in them. No
+  frame of a set is further from the anchor's than that sensor's frame was without it.
+- Every set has the frames nearest to the anchor's, and the earlier of two, provided that in the
+  whole drive those would reuse no frame, make no set too wide and end no stretch that a set could
+  follow.
 - A stretch's start and end are the times of its earliest and latest frames. The total is exactly
   the time that's in at least one stretch.
 - If any sensors fell silent in the allowed gap after a stretch, and before the next one, the first
@@ -129,7 +160,8 @@ Given each sensor's sound frames and rejected files, and a tolerance that's at m
 And also:
 - Converting the limits to the names' unit doesn't change which spans are within them.
 - No survey is made with a tolerance that's longer than the gap, in the names' unit.
-- Correcting, sifting, matching, blaming and adding up always end, and never panic or overflow.
+- Correcting, sifting, matching, anchoring, blaming and adding up always end, and never panic or
+  overflow.
 - The program only reads files. The compiler checks that.
 
 ## What's only tested, or checked as it runs
@@ -143,6 +175,8 @@ And also:
 - Tested: that a survey with offsets is that of the same files renamed to their corrected times,
   reading an amount exactly, which files a refused offset names, that it's refused before any file is
   read, and the offsets in the line under the sensor table.
+- Tested: which frames give way in a drive whose nearest frames would break a rule, and that its
+  other sets still have the nearest.
 - Tested: reading the options, the size of each unit, handing the listings to the proved steps,
   writing their answers into both reports, and the exit codes.
 - Checked as it runs: the program reads only in the folders that it's given, and the tolerance as
