@@ -90,11 +90,13 @@ A set goes without a nearest frame only if the nearest frames would:
 - end a stretch although a set could follow it within `--max-gap`.
 
 There a frame gives way toward the one that the set has without the option, which can displace its
-neighbors in turn. Neither report marks those sets.
+neighbors in turn. Neither report marks those sets, and there can be many: with the sensors above
+and `--max-gap 120ms`, one lost picture can give every earlier sweep of its stretch a late one.
 
 ## Limits
 - Where frames give way to keep a stretch from ending, `--anchor` doesn't search for the best
-  choice. Rarely, a nearer frame would have done.
+  choice. It may move every earlier set of the stretch where moving one later set would have done.
+  REVIEWS.md has an example.
 - The program never guesses an offset, since at 30 frames a second 25 ms late looks just like 8 ms
   early. It has to come from calibration.
 - An offset's amount is read as a tolerance is, and so can be at most about 292 years either way.
@@ -140,22 +142,25 @@ without an anchor:
 - From a stretch's start to its end, the time from one of its frames to the next is never longer
   than the allowed gap.
 - No other matching that keeps the frames in order has more sets, and every set is in one stretch.
-- A stretch ends only when no set of later frames could follow its last one in time. Rarely,
-  another choice of frames for its own sets would have made it longer.
+- A stretch ends only when no set of later frames could follow its last one in time. It may not be
+  the longest possible: other frames in its own sets might have let it go on, above all with an
+  anchor.
 - With an anchor there are as many sets as without, and the anchor has the same frames in them. No
   frame of a set is further from the anchor's than that sensor's frame was without it.
-- Every set has the frames nearest to the anchor's, and the earlier of two, provided that in the
-  whole drive those would reuse no frame, make no set too wide and end no stretch that a set could
-  follow.
+- Every set has the frames nearest to the anchor's, or the earlier of two that are equally near.
+  This is proved only for a drive where the nearest frames never have to give way (see "Pairing with
+  the nearest frames"). If they do even once, any set may lack them.
 - A stretch's start and end are the times of its earliest and latest frames. The total is exactly
   the time that's in at least one stretch.
-- If any sensors fell silent in the allowed gap after a stretch, and before the next one, the first
-  is blamed. The others, and only they, are listed as also silent. To fall silent is to leave no
-  sound frame for longer than the allowed gap.
-- A cause is true of the blamed sensor, after a sound frame in that gap: the rejected file is the
-  next that it wrote, or it wrote nothing for longer than the allowed gap or 1.5 times its median
-  wait, or it wrote nothing for the allowed gap and no sound frame ever again. Of `out of step`,
-  all that's proved is that no sensor fell silent.
+- A sensor falls silent when it leaves no sound frame for longer than the allowed gap. If any did so
+  in the allowed gap after a stretch, and before the next stretch, the first is blamed. The others,
+  and only they, are listed as also silent.
+- What the report says of the blamed sensor did happen, after one of its sound frames in that gap:
+  - A file that's named, as in `frozen at 1200.jpg`, is the next that it wrote, and was rejected.
+  - `frames missing`: it wrote nothing for longer than the allowed gap, or than 1.5 times its median
+    wait between sound frames.
+  - `no more frames`: it wrote nothing for the allowed gap, and no sound frame ever again.
+  - `out of step`: all that's proved is that no sensor fell silent.
 
 And also:
 - Converting the limits to the names' unit doesn't change which spans are within them.
@@ -175,8 +180,9 @@ And also:
 - Tested: that a survey with offsets is that of the same files renamed to their corrected times,
   reading an amount exactly, which files a refused offset names, that it's refused before any file is
   read, and the offsets in the line under the sensor table.
-- Tested: which frames give way in a drive whose nearest frames would break a rule, and that its
-  other sets still have the nearest.
+- Tested: that a frame which gives way to avoid a reused frame or a wide set moves no further than it
+  has to. Giving way to keep a stretch from ending is tested only on a few small examples, apart from
+  the rules that are proved above.
 - Tested: reading the options, the size of each unit, handing the listings to the proved steps,
   writing their answers into both reports, and the exit codes.
 - Checked as it runs: the program reads only in the folders that it's given, and the tolerance as
