@@ -1097,3 +1097,35 @@ test "the help lists --anchor" with scenarios {
     expect run_command("--help").stdout.contains("\n  --anchor FOLDER ")
   })
 }
+
+// Five sweeps from `first_sweep` on, and a camera on the same trigger that lost some pictures.
+fn record_lost_pictures(first_sweep: Int, lost: [Int]) {
+  for tick in 0..5 {
+    write_files("lidar", "{first_sweep + 100 * tick}.bin")
+    for time in [1000, 1033, 1067].map(first => first + 100 * tick) {
+      if not lost.has(time) { write_files("cam", "{time}.jpg") }
+    }
+  }
+}
+
+// Returns the first sensor's files in each stretch, as in "0.jpg 100.jpg".
+fn pictures_by_stretch(arguments: Str) -> List<Text> {
+  found = json.decode<json_report.Report>(run_command("{arguments} --json").stdout)
+  found.stretches.map(stretch => stretch.sets.map(set => set[0]).join(" "))
+}
+
+test "a lost picture doesn't cost the earlier sweeps their nearest" with scenarios {
+  scenarios.run(main, autostart: false, () => {
+    record_lost_pictures(1001, [1300])
+    expect pictures_by_stretch("{wide} --max-gap 130ms --anchor lidar")
+      == ["1000.jpg 1100.jpg 1200.jpg", "1333.jpg 1400.jpg"]
+  })
+}
+
+test "lost pictures don't cost the later sweeps their nearest" with scenarios {
+  scenarios.run(main, autostart: false, () => {
+    record_lost_pictures(999, [1200, 1233])
+    expect pictures_by_stretch("{wide} --max-gap 120ms --anchor lidar")
+      == ["1000.jpg 1100.jpg 1167.jpg", "1300.jpg 1400.jpg"]
+  })
+}
