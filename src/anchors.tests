@@ -78,6 +78,13 @@ fn are_allowed(timelines: [Timeline], sets: [FrameSet], limits: Limits) -> Bool 
   sets.all(set => possible.has(set))
 }
 
+// No frame is in two sets, and no set is too wide.
+fn are_matched(timelines: [Timeline], sets: [FrameSet], tolerance: Int) -> Bool {
+  possible = possible_sets(timelines, tolerance)
+  sets.all(set => possible.has(set))
+    and every i in 1..sets.size { comes_before(sets[i - 1], sets[i]) }
+}
+
 test "the sets keep the rules, are never worse, and are the nearest if those are allowed" (
   drive: Drive,
   tolerance: SmallSpan,
@@ -100,16 +107,17 @@ test "the sets keep the rules, are never worse, and are the nearest if those are
       }
     }
 
-    if are_allowed(timelines, wanted, limits) { expect sets == wanted }
+    if are_matched(timelines, wanted, tolerance) { expect sets == wanted }
   }
 }
 
-test "where no gap is too long, a frame gives way only as far as it has to" (
+test "whatever the allowed gap, a frame gives way only as far as it has to" (
   drive: Drive,
   tolerance: SmallSpan,
+  max_gap: SmallSpan,
 ) {
   timelines = timelines_of(drive)
-  limits = Limits { tolerance, max_gap: 250 }
+  limits = Limits { tolerance, max_gap: each(max_gap, 250) }
   sets = nearest_sets(timelines, stretches.choose_sets(timelines, limits), 0, limits)
   for i, set in sets {
     for s, times in timelines {
@@ -117,7 +125,7 @@ test "where no gap is too long, a frame gives way only as far as it has to" (
         if nearer == set[s] { break }
         var other = copy sets
         other[i][s] = nearer
-        expect not are_allowed(timelines, other, limits)
+        expect not are_matched(timelines, other, tolerance)
       }
     }
   }

@@ -131,11 +131,12 @@ pub fn of(sensors: List<Sensor>, limits: Limits, anchor: Int? = none) -> Survey 
     result.sets == plain
   }
 
-  // The sets have the frames nearest to the anchor's, unless those would break a rule above.
+  // Whatever the allowed gap, the sets have the frames nearest to the anchor's, unless those would
+  // reuse a frame or make a set too wide.
   claim every wanted: matching.AnySets {
     if anchor is some(sensor)
         and anchors.are_nearest(timelines_of(sensors), wanted.sets, plain, sensor)
-        and stretches.keep_the_rules(timelines_of(sensors), wanted.sets, limits) {
+        and matching.is_matching(timelines_of(sensors), wanted.sets, limits.tolerance) {
       result.sets == wanted.sets
     }
   }
