@@ -1,15 +1,7 @@
 # Notes
 
 ## Open questions about the spec
-- Should `--anchor` take the nearest frames even where that breaks rule 1, 2 or 6 below? Its ticket
-  asks for the nearest in every set, but doesn't name those rules, so they win. With a lidar as the
-  anchor and a tolerance of 50:
-  - Rule 1: sweeps at 1000 and 1040 are both nearest to a picture at 1021. The second takes 1080.
-  - Rule 2: a sweep at 1000 is nearest to a picture at 970 and an echo at 1030, which span 60. It
-    takes a picture at 1035.
-  - Rule 6: sweeps at 1000 and 1100 are nearest to pictures at 995 and 1110. With a gap of 110, the
-    stretch would end although a picture at 1060 could follow. The first sweep takes 1030. This rule
-    isn't in SPEC.md, so the owner may prefer the nearest picture and two stretches.
+None.
 
 ## Rules that must always hold
 1. No frame is used in two matched sets.
@@ -19,12 +11,15 @@
 4. A short file, or a frame of a frozen run, is never in a set.
 5. A frame's time is exactly the whole number in its name, plus its offset if its sensor was given
    one, however large they are and whatever the file's dates are. Every other rule goes by that time.
-6. No usable driving is passed over: a stretch ends only when no set could follow its last in time.
+6. Without `--anchor`, no usable driving is passed over: a stretch ends only when no set could follow
+   its last in time.
 7. The survey changes nothing in the folders.
 8. In any survey that's printed, all the frames of one sensor have the same extension.
 9. Correcting never reorders or merges a sensor's times.
 10. A survey with offsets has the same counts, sets, stretches and blame as a survey of the same
     files renamed to their corrected times.
+11. With `--anchor`, whatever the allowed gap, every set has the nearest frames, unless those would
+    somewhere break rule 1 or 2. No frame gives way to keep a stretch going.
 
 ## Other rules
 - A span or a gap that's exactly at its limit is allowed.
@@ -34,11 +29,11 @@
   tolerance and three or more sensors, two stretches can overlap. The total counts that time once.
 - Without `--anchor`, of several frames within the tolerance, a set takes the latest that follows the
   set before in time, if any does, and costs no later set. That needn't be the nearest.
-- With `--anchor`, where the nearest frames would break rule 1, 2 or 6, one of those involved gives
+- With `--anchor`, where the nearest frames would break rule 1 or 2, one of those involved gives
   way, until the rules hold. A frame that's later than the one that its set has without the option
   goes back to that one. Otherwise an earlier frame moves toward it, a frame at a time.
-- A set's frames aren't chosen again to make a stretch longer, except as rule 6 needs with
-  `--anchor`. So the nearest frames do end a stretch if no set could follow them in time.
+- A set's frames aren't chosen again to make a stretch longer. A stretch divides just where a
+  sensor's frames in neighboring sets are further apart than the allowed gap.
 - Only the last `--anchor` has to be one of the folders.
 - All of a frozen run is rejected, even its first frame, and so are all files that share a time.
 - Identical means byte for byte. A short, duplicate or unreadable file doesn't interrupt a run,

@@ -84,19 +84,19 @@ the anchor's, by corrected times, or the earlier of two that are equally near. T
 sets as before, and no frame is further from the anchor's than it was. The stretches and their blame
 go by the new sets, so two stretches may join, or one may divide. The last `--anchor` wins.
 
+**A tight gap gives more stretches with an anchor,** since no frame gives way to keep a stretch
+going. If the camera above loses 1100, the sweeps get 1000, 1133 and 1200, and `--max-gap 130ms`
+divides them after the first. To ride out a lost picture, allow at least the time between sweeps
+plus the time between pictures.
+
 A set goes without a nearest frame only if the nearest frames would:
-- put one frame in two sets,
-- make a set span more than the tolerance, as two on opposite sides of the anchor's can, or
-- end a stretch although a set could follow it within `--max-gap`.
+- put one frame in two sets, or
+- make a set span more than the tolerance, as two on opposite sides of the anchor's can.
 
 There a frame gives way toward the one that the set has without the option, which can displace its
-neighbors in turn. Neither report marks those sets, and there can be many: with the sensors above
-and `--max-gap 120ms`, one lost picture can give every earlier sweep of its stretch a late one.
+neighbors in turn. Neither report marks those sets.
 
 ## Limits
-- Where frames give way to keep a stretch from ending, `--anchor` doesn't search for the best
-  choice. It may move every earlier set of the stretch where moving one later set would have done.
-  REVIEWS.md has an example.
 - The program never guesses an offset, since at 30 frames a second 25 ms late looks just like 8 ms
   early. It has to come from calibration.
 - An offset's amount is read as a tolerance is, and so can be at most about 292 years either way.
@@ -142,14 +142,16 @@ without an anchor:
 - From a stretch's start to its end, the time from one of its frames to the next is never longer
   than the allowed gap.
 - No other matching that keeps the frames in order has more sets, and every set is in one stretch.
-- A stretch ends only when no set of later frames could follow its last one in time. It may not be
-  the longest possible: other frames in its own sets might have let it go on, above all with an
-  anchor.
+- Two stretches divide only where a sensor's frames in neighboring sets are further apart than the
+  allowed gap.
+- Without an anchor, a stretch ends only when no set of later frames could follow its last one in
+  time, though other frames in its own sets might have let it go on. With an anchor, that holds just
+  for the last stretch.
 - With an anchor there are as many sets as without, and the anchor has the same frames in them. No
   frame of a set is further from the anchor's than that sensor's frame was without it.
-- Every set has the frames nearest to the anchor's, or the earlier of two that are equally near.
-  This is proved only for a drive where the nearest frames never have to give way (see "Pairing with
-  the nearest frames"). If they do even once, any set may lack them.
+- With an anchor, whatever the allowed gap, every set has the frames nearest to the anchor's, or the
+  earlier of two that are equally near, unless those would somewhere reuse a frame or make a set too
+  wide. If they would even once, any set may lack them.
 - A stretch's start and end are the times of its earliest and latest frames. The total is exactly
   the time that's in at least one stretch.
 - A sensor falls silent when it leaves no sound frame for longer than the allowed gap. If any did so
@@ -181,8 +183,7 @@ And also:
   reading an amount exactly, which files a refused offset names, that it's refused before any file is
   read, and the offsets in the line under the sensor table.
 - Tested: that a frame which gives way to avoid a reused frame or a wide set moves no further than it
-  has to. Giving way to keep a stretch from ending is tested only on a few small examples, apart from
-  the rules that are proved above.
+  has to.
 - Tested: reading the options, the size of each unit, handing the listings to the proved steps,
   writing their answers into both reports, and the exit codes.
 - Checked as it runs: the program reads only in the folders that it's given, and the tolerance as

@@ -1,6 +1,7 @@
 // Pairs the frames of one sensor, the anchor, with the other sensors' nearest frames.
-import ./matching { AnySets, FrameSet, Time, Timeline, are_in_order, is_before, is_matched }
-import ./stretches { Limits, keep_the_rules, follows_if_any_can }
+import ./matching {
+  AnySets, FrameSet, Span, Time, Timeline, are_in_order, is_before, is_matched, is_matching,
+}
 
 part proofs/anchors
 
@@ -52,23 +53,23 @@ fn nearest(times: Timeline, time: Time) -> Int {
 // Returns the `plain` sets, which were chosen with no anchor, with the other sensors' frames moved
 // to those nearest to the anchor's.
 //
-// The nearest frames can break rules that the plain ones keep. Where they do, one frame at a time
+// The nearest frames can reuse a frame or make a set too wide. Where they do, one frame at a time
 // gives way toward its plain one, which can never make it the worse of the two. Starting from the
 // plain sets instead would get stuck wherever two frames can only move together.
 pub fn nearest_sets(
   timelines: [Timeline],
   plain: [FrameSet],
   anchor: Int,
-  limits: Limits,
+  tolerance: Span,
 ) -> List<FrameSet> {
   proved require 0 <= anchor < timelines.size and are_in_order(timelines)
-  proved require keep_the_rules(timelines, plain, limits)
-  claim keep_the_rules(timelines, result, limits)
+  proved require is_matching(timelines, plain, tolerance)
+  claim is_matching(timelines, result, tolerance)
   claim result.size == plain.size
   claim every i, set in result { is_no_worse(timelines, set, plain[i], anchor) }
   claim every wanted: AnySets {
     if are_nearest(timelines, wanted.sets, plain, anchor)
-        and keep_the_rules(timelines, wanted.sets, limits) {
+        and is_matching(timelines, wanted.sets, tolerance) {
       result == wanted.sets
     }
   }
@@ -88,10 +89,10 @@ pub fn nearest_sets(
     decreases (steps_between(sets, plain), sets.size - at)
     invariant sets.size == plain.size and 0 <= at <= sets.size
     invariant every i, set in sets { is_no_worse(timelines, set, plain[i], anchor) }
-    invariant every i in 0..at { keeps_the_rules_at(timelines, sets, i, limits) }
-    invariant if keep_the_rules(timelines, start, limits) { sets == start }
+    invariant every i in 0..at { keeps_the_rules_at(timelines, sets, i, tolerance) }
+    invariant if is_matching(timelines, start, tolerance) { sets == start }
 
-    if (Draft { timelines, plain, sets, limits }).needed_move(at) is some(move) {
+    if (Draft { timelines, plain, sets, tolerance }).needed_move(at) is some(move) {
       spec unmoved = sets
       sets[move.set][move.sensor] = move.to
       proof move_takes_a_step(unmoved, sets, plain, move)
@@ -106,7 +107,7 @@ pub fn nearest_sets(
 }
 
 // The sets as they stand, beside the plain ones.
-data Draft { timelines: [Timeline], plain: [FrameSet], sets: [FrameSet], limits: Limits }
+data Draft { timelines: [Timeline], plain: [FrameSet], sets: [FrameSet], tolerance: Span }
 
 // A new position for one sensor's frame in one set.
 data Move { set: Int, sensor: Int, to: Int }
@@ -114,12 +115,11 @@ data Move { set: Int, sensor: Int, to: Int }
 // Returns a move if the set at `at` breaks a rule, by itself or with the set before it.
 fn Draft.needed_move(self, at: Int) -> Move? {
   proved require @is_valid() and 0 <= at < @sets.size
-  proved require at == 0 or is_matched(@timelines, @sets[at - 1], @limits.tolerance)
-  claim (result is none) == keeps_the_rules_at(@timelines, @sets, at, @limits)
+  claim (result is none) == keeps_the_rules_at(@timelines, @sets, at, @tolerance)
   claim if result is some(move) { move.set <= at and move.leads(@sets, @plain) }
 
   if at == 0 { return @narrow_span(at) }
-  @separate_frames(at) else @narrow_span(at) else @close_gap(at)
+  @separate_frames(at) else @narrow_span(at)
 }
 
 // No frame is used in two sets.
@@ -140,7 +140,7 @@ fn Draft.separate_frames(self, at: Int) -> Move? {
 // No set spans more than the tolerance.
 fn Draft.narrow_span(self, at: Int) -> Move? {
   proved require @is_valid() and 0 <= at < @sets.size
-  claim (result is none) == is_matched(@timelines, @sets[at], @limits.tolerance)
+  claim (result is none) == is_matched(@timelines, @sets[at], @tolerance)
   claim if result is some(move) { move.set <= at and move.leads(@sets, @plain) }
 
   var earliest = 0, latest = 0
@@ -151,45 +151,8 @@ fn Draft.narrow_span(self, at: Int) -> Move? {
     if @time(at, sensor) > @time(at, latest) { latest = sensor }
   }
 
-  if @time(at, latest) - @time(at, earliest) <= @limits.tolerance { return none }
+  if @time(at, latest) - @time(at, earliest) <= @tolerance { return none }
   @give_way(at, if @sets[at][latest] > @plain[at][latest] { latest } else { earliest })
-}
-
-// A stretch ends only when no set could follow its last in time.
-fn Draft.close_gap(self, at: Int) -> Move? {
-  proved require @is_valid() and 0 < at < @sets.size
-  proved require is_matched(@timelines, @sets[at - 1], @limits.tolerance)
-  claim (result is none) == follows_if_any_can(@timelines, @sets[at - 1], @sets[at], @limits)
-  claim if result is some(move) { move.set <= at and move.leads(@sets, @plain) }
-  claim never panics
-
-  set = @sets[at]
-  before = @sets[at - 1]
-  plain_before = @plain[at - 1]
-  if every s, from in before { @reaches(s, from, set[s]) } { return none }
-  follower = try stretches.latest_follower(@timelines, before, @limits)
-
-  // A frame that opened the gap, from either side, is the first to give way.
-  for s, from in before {
-    if @reaches(s, from, set[s]) { continue }
-    if set[s] > @plain[at][s] { return @give_way(at, s) }
-    if @reaches(s, plain_before[s], set[s]) { return @give_way(at - 1, s) }
-  }
-
-  // The plain sets end a stretch here too. So the follower has a frame that was freed by a move to
-  // an earlier one, or else was brought within reach by a move to a later one.
-  for s, position in follower {
-    if position <= plain_before[s] or not @reaches(s, plain_before[s], position) {
-      return @give_way(at - 1, s)
-    }
-  }
-
-  panic("no set can follow the last of a plain stretch")
-}
-
-// The sensor's frame at `to` is within the allowed gap after its frame at `from`.
-fn Draft.reaches(self, sensor: Int, from: Int, to: Int) -> Bool {
-  @timelines[sensor][to] - @timelines[sensor][from] <= @limits.max_gap
 }
 
 // A plain frame is as late as the other sets allowed, so a later one goes straight back to it. An

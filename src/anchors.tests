@@ -1,4 +1,5 @@
 import ./small_drives { Drive, SmallSpan, comes_before, possible_sets, timelines_of }
+import ./stretches { Limits }
 
 test "the nearest frame may be on either side, or at either end" {
   expect [0, 10, 14, 16, 20, 99].map(time => nearest([10, 20], time)) == [0, 0, 0, 1, 1, 1]
@@ -17,7 +18,7 @@ test "the largest distances don't overflow" {
 // Returns the times in each set, with the first sensor as the anchor.
 fn anchored(timelines: List<Timeline>, tolerance: Time, max_gap: Time = 250) -> List<List<Time>> {
   limits = Limits { tolerance, max_gap }
-  sets = nearest_sets(timelines, stretches.choose_sets(timelines, limits), 0, limits)
+  sets = nearest_sets(timelines, stretches.choose_sets(timelines, limits), 0, tolerance)
   sets.map(set => List.filled_by(set.size, s => timelines[s][set[s]]))
 }
 
@@ -43,16 +44,16 @@ test "nearest frames on opposite sides don't make a set too wide" {
   expect anchored([[1000], [970, 1035], [1030]], 60) == [[1000, 970, 1030]]
 }
 
-test "the nearest frames don't end a stretch that a set could follow" {
+test "no frame gives way to keep a stretch going" {
   timelines: List<Timeline> = [[1000, 1100], [995, 1030, 1060, 1110, 1140], [1000, 1020, 1100]]
   expect anchored(timelines, 50, 115) == [[1000, 995, 1000], [1100, 1110, 1100]]
-  expect anchored(timelines, 50, 114) == [[1000, 1030, 1000], [1100, 1110, 1100]]
-  expect anchored([[1000, 1100], [990, 1080, 1105]], 50, 110) == [[1000, 990], [1100, 1080]]
+  expect anchored(timelines, 50, 114) == [[1000, 995, 1000], [1100, 1110, 1100]]
+  expect anchored([[1000, 1100], [990, 1080, 1105]], 50, 110) == [[1000, 990], [1100, 1105]]
 }
 
 // The frames at 1080 and 1035 could follow one at 995, but are a worse match than the plain one.
-test "a move doesn't free a frame for a set that's then passed over" {
-  expect anchored([[1000, 1080], [995, 1035, 1120]], 50, 82) == [[1000, 1035], [1080, 1120]]
+test "a move may free a frame for a set that's then passed over" {
+  expect anchored([[1000, 1080], [995, 1035, 1120]], 50, 82) == [[1000, 995], [1080, 1120]]
 }
 
 test "the nearest frames may end a stretch that no set could follow" {
@@ -62,20 +63,6 @@ test "the nearest frames may end a stretch that no set could follow" {
 // A sensor's positions from the nearest to `time` to the furthest, with the earlier of two first.
 fn by_nearness(times: Timeline, time: Time) -> List<Int> {
   List.filled_by(times.size, at => Int(at)).sorted_by(at => (times[at] - time).abs())
-}
-
-fn are_allowed(timelines: [Timeline], sets: [FrameSet], limits: Limits) -> Bool {
-  possible = possible_sets(timelines, limits.tolerance)
-  for i in 1..sets.size {
-    followers = possible.filter(
-      next => comes_before(sets[i - 1], next)
-        and every s, times in timelines { times[next[s]] - times[sets[i - 1][s]] <= limits.max_gap }
-    )
-    if not comes_before(sets[i - 1], sets[i]) { return false }
-    if not followers.is_empty() and not followers.has(sets[i]) { return false }
-  }
-
-  sets.all(set => possible.has(set))
 }
 
 // No frame is in two sets, and no set is too wide.
@@ -94,8 +81,8 @@ test "the sets keep the rules, are never worse, and are the nearest if those are
   limits = Limits { tolerance, max_gap }
   plain = stretches.choose_sets(timelines, limits)
   for anchor in 0..timelines.size {
-    sets = nearest_sets(timelines, plain, anchor, limits)
-    expect are_allowed(timelines, sets, limits)
+    sets = nearest_sets(timelines, plain, anchor, tolerance)
+    expect are_matched(timelines, sets, tolerance)
     expect sets.map(set => set[anchor]) == plain.map(set => set[anchor])
 
     var wanted = List<FrameSet>()
@@ -118,7 +105,7 @@ test "whatever the allowed gap, a frame gives way only as far as it has to" (
 ) {
   timelines = timelines_of(drive)
   limits = Limits { tolerance, max_gap: each(max_gap, 250) }
-  sets = nearest_sets(timelines, stretches.choose_sets(timelines, limits), 0, limits)
+  sets = nearest_sets(timelines, stretches.choose_sets(timelines, limits), 0, tolerance)
   for i, set in sets {
     for s, times in timelines {
       for nearer in by_nearness(times, timelines[0][set[0]]) {

@@ -134,13 +134,6 @@ pub proof fn nothing_follows_the_last(timelines: [Timeline], sets: [FrameSet], l
   }
 }
 
-// No frame is in two sets, no set is too wide, and there's a long gap only where no set could
-// follow.
-pub spec fn keep_the_rules(timelines: [Timeline], sets: [FrameSet], limits: Limits) -> Bool {
-  is_matching(timelines, sets, limits.tolerance)
-    and every i in 1..sets.size { follows_if_any_can(timelines, sets[i - 1], sets[i], limits) }
-}
-
 pub spec fn follows_if_any_can(
   timelines: [Timeline],
   set: [Int],

@@ -101,10 +101,20 @@ pub fn of(sensors: List<Sensor>, limits: Limits, anchor: Int? = none) -> Survey 
     }
   }
 
-  // A stretch ends only when no set of later frames could follow it in time.
+  // Two stretches divide only where a sensor's frames are further apart than the allowed gap.
   claim every stretch in result.stretches {
-    every next: FrameSet {
-      not stretches.can_follow(timelines_of(sensors), result.sets[stretch.last], next, limits)
+    stretch.last + 1 == result.sets.size or any s in 0..count {
+      result.time(stretch.last + 1, s) - result.time(stretch.last, s) > limits.max_gap
+    }
+  }
+
+  // A stretch ends only when no set of later frames could follow it in time. With an anchor, that
+  // holds just for the last one.
+  claim every stretch in result.stretches {
+    if anchor is none or stretch.last + 1 == result.sets.size {
+      every next: FrameSet {
+        not stretches.can_follow(timelines_of(sensors), result.sets[stretch.last], next, limits)
+      }
     }
   }
 
@@ -143,10 +153,13 @@ pub fn of(sensors: List<Sensor>, limits: Limits, anchor: Int? = none) -> Survey 
 
   timelines = timelines_of(sensors)
   var sets = stretches.choose_sets(timelines, limits)
-  if anchor is some(sensor) { sets = anchors.nearest_sets(timelines, sets, sensor, limits) }
+  if anchor is some(sensor) {
+    sets = anchors.nearest_sets(timelines, sets, sensor, limits.tolerance)
+  }
+
   proof stretches.nothing_follows_the_last(timelines, sets, limits)
   prove every i in 0..sets.size - 1 {
-    stretches.follows_if_any_can(timelines, sets[i], sets[i + 1], limits)
+    anchor is not none or stretches.follows_if_any_can(timelines, sets[i], sets[i + 1], limits)
   }
 
   found = stretches.split(timelines, sets, limits)

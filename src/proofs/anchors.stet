@@ -5,7 +5,7 @@ part of anchors
 spec fn Draft.is_valid(self) -> Bool {
   @timelines.size > 0
     and are_in_order(@timelines)
-    and keep_the_rules(@timelines, @plain, @limits)
+    and is_matching(@timelines, @plain, @tolerance)
     and @sets.size == @plain.size
     and every set in @sets {
       set.size == @timelines.size and every s in 0..set.size { 0 <= set[s] < @timelines[s].size }
@@ -17,12 +17,9 @@ spec fn keeps_the_rules_at(
   timelines: [Timeline],
   sets: [FrameSet],
   at: Int,
-  limits: Limits,
+  tolerance: Span,
 ) -> Bool {
-  is_matched(timelines, sets[at], limits.tolerance)
-    and (at == 0
-      or (is_before(sets[at - 1], sets[at])
-        and follows_if_any_can(timelines, sets[at - 1], sets[at], limits)))
+  is_matched(timelines, sets[at], tolerance) and (at == 0 or is_before(sets[at - 1], sets[at]))
 }
 
 // The move takes a frame of `from` toward its position in `to`, and not past it.
