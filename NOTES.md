@@ -61,14 +61,18 @@ None.
 - A sensor is called by its folder, as that was typed, without a slash at the end.
 - The blame for a stretch's end looks at the allowed gap after its last set, and goes to:
   1. the first sensor to begin a silence that's longer than that gap, or never ends; or else
-  2. the first to lose a frame (a rejected file, or a wait of over 1.5 times its median) that isn't
+  2. if a set could have followed, as only happens with `--anchor`, the first sensor in the order
+     given whose frames in the last set and the next are too far apart. The cause is its first loss,
+     or else it's out of step. If no set could have followed:
+  3. the first to lose a frame (a rejected file, or a wait of over 1.5 times its median) that isn't
      cleared, if the sensors that lost none still agreed; or else
-  3. a sensor without which the others agreed, as out of step. If there are several, or none, it's
+  4. a sensor without which the others agreed, as out of step. If there are several, or none, it's
      the one whose wait strayed furthest from its median.
 - A silence takes the blame even from a loss just before it, since no stretch could outlast it. If
   a camera drops its frame at 500, and a lidar falls silent after one at 500, the lidar is blamed.
 - In the blame, "first" goes by the sensor's last sound frame before the fault. A tie goes to the
   earlier wait, and then to the folder that was given first. Waits in the next stretch don't count.
+  A loss is in the allowed gap if the sound frame before it is.
 - A sensor is cleared if a set would have followed had the others that aren't cleared lost nothing.
   The last to lose a frame is tried first. A lost frame was due at a rejected file's time, or at
   even steps through the wait, as near to the median as fit. The cause is the blamed sensor's first

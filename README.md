@@ -86,8 +86,8 @@ go by the new sets, so two stretches may join, or one may divide. The last `--an
 
 **A tight gap gives more stretches with an anchor,** since no frame gives way to keep a stretch
 going. If the camera above loses 1100, the sweeps get 1000, 1133 and 1200, and `--max-gap 130ms`
-divides them after the first. To ride out a lost picture, allow at least the time between sweeps
-plus the time between pictures.
+divides them after the first, and blames the camera. To ride out a lost picture, allow at least the
+time between sweeps plus the time between pictures.
 
 A set goes without a nearest frame only if the nearest frames would:
 - put one frame in two sets, or
@@ -157,12 +157,15 @@ without an anchor:
 - A sensor falls silent when it leaves no sound frame for longer than the allowed gap. If any did so
   in the allowed gap after a stretch, and before the next stretch, the first is blamed. The others,
   and only they, are listed as also silent.
+- If none fell silent, and a set could have followed the stretch, the blame goes to the first sensor,
+  in the order given, whose frames in its last set and the next are too far apart. The cause is that
+  sensor's first loss in the allowed gap, or `out of step` just if it had none.
 - What the report says of the blamed sensor did happen, after one of its sound frames in that gap:
   - A file that's named, as in `frozen at 1200.jpg`, is the next that it wrote, and was rejected.
   - `frames missing`: it wrote nothing for longer than the allowed gap, or than 1.5 times its median
     wait between sound frames.
   - `no more frames`: it wrote nothing for the allowed gap, and no sound frame ever again.
-  - `out of step`: all that's proved is that no sensor fell silent.
+  - `out of step`: if no set could have followed, all that's proved is that no sensor fell silent.
 
 And also:
 - Converting the limits to the names' unit doesn't change which spans are within them.
@@ -172,9 +175,9 @@ And also:
 - The program only reads files. The compiler checks that.
 
 ## What's only tested, or checked as it runs
-- Tested: which sensor is blamed if none fell silent, against a plain model of the rules in
-  NOTES.md, on drives with one planted fault, and on steady drives where any sensor loses frames,
-  in which mending the blamed one has to help.
+- Tested: which sensor is blamed if none fell silent and no set could have followed, against a plain
+  model of the rules in NOTES.md, on drives with one planted fault, and on steady drives where any
+  sensor loses frames, in which mending the blamed one has to help.
 - Tested: listing the folders, that files have equal fingerprints (by SHA-256) just if they're
   identical, and that a file which changes while it's read is unreadable. A change that keeps the
   file's size and date may be missed.

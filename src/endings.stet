@@ -144,7 +144,11 @@ pub spec fn Break.is_valid(self) -> Bool {
   @tracks.size > 0
     and @last.size == @tracks.size
     and (every s in 0..@tracks.size { 0 <= @last[s] < @tracks[s].times.size })
-    and if @next is some(set) { matching.is_before(@last, set) } else { true }
+    and if @next is some(set) {
+      matching.is_before(@last, set) and every s in 0..set.size { set[s] < @tracks[s].times.size }
+    } else {
+      true
+    }
 }
 
 // The sensor's frame at `position` is its frame in the last set, or is in the allowed gap after
@@ -200,16 +204,62 @@ pub spec fn Break.lists_the_silent(self, ending: Ending) -> Bool {
   }
 }
 
-// Explains why nothing followed the set `last`. `next` is the next stretch's first set.
+// The sensor's frames in the last set and the next are further apart than the allowed gap.
+pub spec fn Break.is_far_apart(self, sensor: Int) -> Bool {
+  @is_valid()
+    and 0 <= sensor < @tracks.size
+    and @next is some(set)
+    and @tracks[sensor].times[set[sensor]] - @tracks[sensor].times[@last[sensor]] > @max_gap
+}
+
+// The sensor lost nothing after any of its frames that come before the position `end`.
+spec fn Break.is_steady_until(self, sensor: Int, end: Int) -> Bool {
+  every position in 0..end {
+    if @has_frame(sensor, position) { @tracks[sensor].shows(position, :out_of_step, @max_gap) }
+  }
+}
+
+// The cause is the sensor's first loss, or `out_of_step` if it had none.
+spec fn Break.has_first_loss(self, sensor: Int, cause: Cause) -> Bool {
+  if not (0 <= sensor < @tracks.size) { return false }
+  if cause is :out_of_step { return @is_steady_until(sensor, @tracks[sensor].times.size) }
+  any first: Int {
+    @has_frame(sensor, first)
+      and @tracks[sensor].shows(first, cause, @max_gap)
+      and @is_steady_until(sensor, first)
+  }
+}
+
+// If no sensor fell silent, the blamed one is the first whose frames are too far apart.
+pub spec fn Break.blames_first_far_apart(self, ending: Ending) -> Bool {
+  (any s in 0..@tracks.size { @falls_silent(s) })
+    or (@is_far_apart(ending.sensor)
+      and (every s in 0..ending.sensor { not @is_far_apart(s) })
+      and @has_first_loss(ending.sensor, ending.cause))
+}
+
+// Explains why a stretch ended with the set `last`. `next` is the next stretch's first set, and
+// `could_go_on` says that another could have followed in time, which happens only with an anchor.
 //
 // It looks at the waits that began while a set could still have followed, and takes the strongest
 // evidence that they have: a silence, then a lost frame, and then a change of rhythm.
-pub fn explain(tracks: List<Track>, last: FrameSet, next: FrameSet?, limits: Limits) -> Ending {
+pub fn explain(
+  tracks: List<Track>,
+  last: FrameSet,
+  next: FrameSet?,
+  limits: Limits,
+  could_go_on: Bool = false,
+) -> Ending {
   spec gap = Break { tracks, last, next, max_gap: limits.max_gap }
   proved require gap.is_valid()
+  proved require if could_go_on {
+    any s in 0..tracks.size { gap.is_far_apart(s) }
+  }
+
   claim gap.has_cause(result)
   claim gap.blames_first_silence(result)
   claim gap.lists_the_silent(result)
+  claim if could_go_on { gap.blames_first_far_apart(result) }
 
   waits = waits_after(tracks, last, next, limits.max_gap)
   silences = waits.filter(wait => wait.is_silence)
@@ -220,6 +270,10 @@ pub fn explain(tracks: List<Track>, last: FrameSet, next: FrameSet?, limits: Lim
   }
 
   prove every s: Int { not gap.falls_silent(s) }
+  if could_go_on and next is some(set) {
+    return blame_far_apart(tracks, last, set, waits, limits.max_gap)
+  }
+
   in_time = List.filled_by(tracks.size, s => {
     times = tracks[s].times
     copy times[last[s] + 1..stretches.first_too_late(times, last[s], limits.max_gap)]
@@ -239,6 +293,26 @@ pub fn explain(tracks: List<Track>, last: FrameSet, next: FrameSet?, limits: Lim
   oddest = waits.max_by(wait => (is_odd_one_out[wait.sensor], wait.stray))
     else panic("each sensor has a wait after its frame in the last set")
   Ending { sensor: oddest.sensor, cause: :out_of_step, also_silent: [] }
+}
+
+// Blames the first sensor whose frames in `last` and `next` are too far apart, for its first loss.
+fn blame_far_apart(
+  tracks: List<Track>,
+  last: FrameSet,
+  next: FrameSet,
+  waits: [Wait],
+  max_gap: Span,
+) -> Ending {
+  spec gap = Break { tracks, last, next, max_gap }
+  proved require any s in 0..tracks.size { gap.is_far_apart(s) }
+  proved require gap.has_waits(waits) and waits.sorted((a, b) => a.start < b.start)
+  claim gap.is_far_apart(result.sensor) and every s in 0..result.sensor { not gap.is_far_apart(s) }
+  claim gap.has_first_loss(result.sensor, result.cause) and result.also_silent.is_empty()
+
+  apart = List.filled_by(tracks.size, s => tracks[s].times[next[s]] - tracks[s].times[last[s]])
+  sensor = apart.find_where(span => span > max_gap) else panic("a stretch ends at a long gap")
+  loss = waits.first_where(wait => wait.sensor == sensor and wait.cause is not :out_of_step)
+  Ending { sensor, cause: loss?.cause else :out_of_step, also_silent: [] }
 }
 
 // The waits are true, and there is one for each frame that's looked at.

@@ -1,3 +1,4 @@
+import ./anchors
 import ./small_drives { Drive, SmallSpan, possible_sets, timelines_of }
 
 fn endings_of(tracks: [Track], limits: Limits) -> List<Ending> {
@@ -282,7 +283,7 @@ fn plain_wait(sensor: Int, track: Track, start: Int, max_gap: Int) -> PlainWait 
   PlainWait { sensor, start, is_silence: length > max_gap, loss, stray: (length - median).abs() }
 }
 
-// The three rules for blame in NOTES.md. Ties go to the earlier wait, and then the earlier sensor.
+// The four rules for blame in NOTES.md. Ties go to the earlier wait, and then the earlier sensor.
 fn plain_ending(tracks: [Track], last: FrameSet, next: FrameSet?, limits: Limits) -> Ending {
   var waits = List<PlainWait>(), in_time = List<Timeline>()
   for s, track in tracks {
@@ -301,6 +302,14 @@ fn plain_ending(tracks: [Track], last: FrameSet, next: FrameSet?, limits: Limits
   }
 
   lossy = waits.filter(wait => wait.loss is not none)
+  if next is some(set) and agree_without([], in_time, limits.tolerance) {
+    for s, track in tracks {
+      if track.times[set[s]] - track.times[last[s]] <= limits.max_gap { continue }
+      losses = lossy.filter(wait => wait.sensor == s).filter_map(wait => wait.loss)
+      return ending(s, losses.first() else :out_of_step)
+    }
+  }
+
   var needed = List<Int>()
   for wait in lossy { needed.push_unique(wait.sensor) }
   for sensor in needed.reversed() {
@@ -330,11 +339,21 @@ fn agree_without(left_out: [Int], timelines: [Timeline], tolerance: Int) -> Bool
   others.is_empty() or not possible_sets(others.map(s => timelines[s]), tolerance).is_empty()
 }
 
+// Tries the drive with no anchor, and with each sensor as the anchor.
 fn expect_plain_endings(tracks: List<Track>, limits: Limits) {
   timelines = tracks.map(track => track.times)
-  sets = stretches.choose_sets(timelines, limits)
-  expect endings_of(tracks, limits) == stretches.split(timelines, sets, limits)
-    .map(stretch => plain_ending(tracks, sets[stretch.last], sets.get(stretch.last + 1), limits))
+  plain = stretches.choose_sets(timelines, limits)
+  anchored =
+    List.filled_by(tracks.size, s => anchors.nearest_sets(timelines, plain, s, limits.tolerance))
+  for sets in [plain] + anchored {
+    for stretch in stretches.split(timelines, sets, limits) {
+      last = sets[stretch.last]
+      next = sets.get(stretch.last + 1)
+      could_go_on = stretches.latest_follower(timelines, last, limits) is not none
+      expect explain(tracks, last, next, limits, could_go_on)
+        == plain_ending(tracks, last, next, limits)
+    }
+  }
 }
 
 test "blame agrees with a plain model, on steady drives with mishaps" (rhythms: Rhythms) {

@@ -1129,3 +1129,83 @@ test "lost pictures don't cost the later sweeps their nearest" with scenarios {
       == ["1000.jpg 1100.jpg 1167.jpg", "1300.jpg 1400.jpg"]
   })
 }
+
+test "a lost picture is blamed where the nearest frames end a stretch" with scenarios {
+  scenarios.run(main, autostart: false, () => {
+    record_lost_pictures(1001, [1300])
+    expect run_command("{wide} --max-gap 130ms --anchor lidar") == CommandResult {
+      stdout: """
+        sensor  files  matched  unmatched  short  frozen  duplicate  unreadable  ignored
+        cam        14        5          9      0       0          0           0        0
+        lidar       5        5          0      0       0          0           0        0
+
+        start   end  length  sets  ended by  why
+         1000  1201  0.201s     3  cam       frames missing
+         1301  1401    0.1s     2  lidar     no more frames (also silent: cam)
+
+        2 stretches, 0.301s in all
+
+        """,
+    }
+  })
+}
+
+test "without an anchor, a lost picture ends no stretch that could go on" with scenarios {
+  scenarios.run(main, autostart: false, () => {
+    record_lost_pictures(1001, [1300])
+    expect run_command("{wide} --max-gap 130ms --json") == json_line([
+      `{"unit":"ms","sensors":[{"name":"cam","sound":14,"ignored":0,"rejected":[]},`,
+      `{"name":"lidar","sound":5,"ignored":0,"rejected":[]}],`,
+      `"stretches":[{"start":"1001","end":"1433",`,
+      `"ended_by":{"sensor":"lidar","cause":"stopped","also_silent":["cam"]},`,
+      `"sets":[["1033.jpg","1001.bin"],["1133.jpg","1101.bin"],["1233.jpg","1201.bin"],`,
+      `["1333.jpg","1301.bin"],["1433.jpg","1401.bin"]]}]}`,
+    ])
+  })
+}
+
+test "a rejected file is named where the nearest frames end a stretch" with scenarios {
+  scenarios.run(main, autostart: false, () => {
+    record_lost_pictures(999, [1200, 1233])
+    write_file("cam/1200.jpg", "")
+    expect run_command("{wide} --max-gap 120ms --anchor lidar --json") == json_line([
+      `{"unit":"ms","sensors":[{"name":"cam","sound":13,"ignored":0,`,
+      `"rejected":[{"file":"1200.jpg","flaw":"short"}]},`,
+      `{"name":"lidar","sound":5,"ignored":0,"rejected":[]}],`,
+      `"stretches":[{"start":"999","end":"1199",`,
+      `"ended_by":{"sensor":"cam","cause":"short","file":"1200.jpg","also_silent":[]},`,
+      `"sets":[["1000.jpg","999.bin"],["1100.jpg","1099.bin"],["1167.jpg","1199.bin"]]},`,
+      `{"start":"1299","end":"1400",`,
+      `"ended_by":{"sensor":"lidar","cause":"stopped","also_silent":["cam"]},`,
+      `"sets":[["1300.jpg","1299.bin"],["1400.jpg","1399.bin"]]}]}`,
+    ])
+  })
+}
+
+test "of the sensors whose nearest frames are too far apart, the first is blamed" with scenarios {
+  scenarios.run(main, autostart: false, () => {
+    write_files("lidar", "1000.bin 1100.bin 1200.bin 1300.bin")
+    for time in 1000..=1330 by 30 { write_files("rear", "{time}.jpg") }
+    write_files("front", "1000.jpg 1033.jpg 1066.jpg 1100.jpg 1133.jpg 1166.jpg")
+    write_files("front", "1233.jpg 1266.jpg 1300.jpg 1333.jpg")
+    options = "--unit ms --tolerance 50ms --max-gap 110ms --anchor lidar"
+    expect run_command("lidar rear front {options}") == CommandResult {
+      stdout: """
+        sensor  files  matched  unmatched  short  frozen  duplicate  unreadable  ignored
+        lidar       4        4          0      0       0          0           0        0
+        rear       12        4          8      0       0          0           0        0
+        front      10        4          6      0       0          0           0        0
+
+        start   end  length  sets  ended by  why
+         1000  1100    0.1s     2  rear      out of step
+         1200  1300    0.1s     2  lidar     no more frames (also silent: rear, front)
+
+        2 stretches, 0.2s in all
+
+        """,
+    }
+
+    expect run_command("lidar front rear {options}").stdout.lines()[6]
+      == " 1000  1100    0.1s     2  front     frames missing"
+  })
+}

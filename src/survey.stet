@@ -1,6 +1,6 @@
 // Puts the survey together, from each sensor's sifted files.
 import ./anchors
-import ./endings { Ending, Track }
+import ./endings { Break, Ending, Track }
 import ./frames { Frame, Sifted }
 import ./matching { FrameSet, Timeline }
 import ./names
@@ -44,6 +44,15 @@ pub fn Survey.frame(self, set: Int, sensor: Int) -> read Frame {
 
 spec fn Survey.time(self, set: Int, sensor: Int) -> Int {
   @sensors[sensor].files.sound[@sets[set][sensor]].time
+}
+
+spec fn break_after(tracks: [Track], sets: [FrameSet], stretch: Stretch, limits: Limits) -> Break {
+  Break {
+    tracks,
+    last: sets[stretch.last],
+    next: sets.get(stretch.last + 1),
+    max_gap: limits.max_gap,
+  }
 }
 
 // `anchor` is the position of the sensor whose frames are paired with the others' nearest.
@@ -120,15 +129,19 @@ pub fn of(sensors: List<Sensor>, limits: Limits, anchor: Int? = none) -> Survey 
 
   // What's said of the sensors that ended each stretch is true.
   claim every at, stretch in result.stretches {
-    gap = endings.Break {
-      tracks: tracks_of(sensors),
-      last: result.sets[stretch.last],
-      next: result.sets.get(stretch.last + 1),
-      max_gap: limits.max_gap,
-    }
-
+    gap = break_after(tracks_of(sensors), result.sets, stretch, limits)
     ending = result.endings[at]
     gap.has_cause(ending) and gap.blames_first_silence(ending) and gap.lists_the_silent(ending)
+  }
+
+  // If a set could have followed, the blame goes to the frames that were taken in its place.
+  claim every at, stretch in result.stretches {
+    gap = break_after(tracks_of(sensors), result.sets, stretch, limits)
+    every next: FrameSet {
+      if stretches.can_follow(timelines_of(sensors), gap.last, next, limits) {
+        gap.blames_first_far_apart(result.endings[at])
+      }
+    }
   }
 
   // An anchor costs no set, keeps its own frames, and makes no match worse.
@@ -164,9 +177,19 @@ pub fn of(sensors: List<Sensor>, limits: Limits, anchor: Int? = none) -> Survey 
 
   found = stretches.split(timelines, sets, limits)
   tracks = tracks_of(sensors)
-  explained = found.map(
-    stretch => endings.explain(tracks, sets[stretch.last], sets.get(stretch.last + 1), limits)
-  )
+  explained = found.map(stretch => {
+    last = sets[stretch.last]
+    could_go_on =
+      anchor is not none and stretches.latest_follower(timelines, last, limits) is not none
+    endings.explain(tracks, last, sets.get(stretch.last + 1), limits, could_go_on)
+  })
+
+  // Each ending is true of its own stretch. Saying so here keeps the proof short.
+  prove every at, stretch in found {
+    gap = break_after(tracks, sets, stretch, limits)
+    ending = explained[at]
+    gap.has_cause(ending) and gap.blames_first_silence(ending) and gap.lists_the_silent(ending)
+  }
 
   Survey { sensors, sets, stretches: found, endings: explained }
 }
