@@ -94,9 +94,15 @@ A set goes without a nearest frame only if the nearest frames would:
 - make a set span more than the tolerance, as two on opposite sides of the anchor's can.
 
 There a frame gives way toward the one that the set has without the option, which can displace its
-neighbors in turn. Neither report marks those sets.
+neighbors in turn. If any set is left with a frame that isn't that sensor's nearest, a line after the
+sensor table and any offsets says how many, as in `sets without the nearest frames: 2 of 4`. The exit
+code stays the same.
 
 ## Limits
+- With `--anchor`, one lost picture can leave most sets without the nearest frames, if the tolerance
+  reaches the anchor's next frame. Take two cameras on one trigger, with 1,800 pictures at 30 a
+  second, `--tolerance 50ms` and one as the anchor. If the other loses its tenth from the end, 1,790
+  of 1,799 sets are a picture apart. The remedy is a tolerance below the time between pictures.
 - The program never guesses an offset, since at 30 frames a second 25 ms late looks just like 8 ms
   early. It has to come from calibration.
 - An offset's amount is read as a tolerance is, and so can be at most about 292 years either way.
@@ -152,6 +158,8 @@ without an anchor:
 - With an anchor, whatever the allowed gap, every set has the frames nearest to the anchor's, or the
   earlier of two that are equally near, unless those would somewhere reuse a frame or make a set too
   wide. If they would even once, any set may lack them.
+- A set is marked as being without the nearest frames just if there is an anchor, and one of its
+  frames isn't that sensor's nearest.
 - A stretch's start and end are the times of its earliest and latest frames. The total is exactly
   the time that's in at least one stretch.
 - A sensor falls silent when it leaves no sound frame for longer than the allowed gap. If any did so

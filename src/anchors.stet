@@ -50,6 +50,29 @@ fn nearest(times: Timeline, time: Time) -> Int {
   }
 }
 
+// One of the set's frames isn't that sensor's nearest to the anchor's frame in the set.
+pub spec fn lacks_nearest(timelines: [Timeline], set: [Int], anchor: Int) -> Bool {
+  any s, times in timelines {
+    not is_nearest(times, set[s], timelines[anchor][set[anchor]])
+  }
+}
+
+// Returns each sensor's frame that's nearest to the anchor's frame in `set`.
+fn nearest_frames(timelines: [Timeline], set: FrameSet, anchor: Int) -> FrameSet {
+  proved require every times in timelines { times.size > 0 }
+
+  timelines.map(times => nearest(times, timelines[anchor][set[anchor]]))
+}
+
+pub fn has_nearest_frames(timelines: [Timeline], set: FrameSet, anchor: Int) -> Bool {
+  proved require 0 <= anchor < timelines.size and are_in_order(timelines)
+  proved require set.size == timelines.size
+    and every s, times in timelines { 0 <= set[s] < times.size }
+  claim result == not lacks_nearest(timelines, set, anchor)
+
+  set == nearest_frames(timelines, set, anchor)
+}
+
 // Returns the `plain` sets, which were chosen with no anchor, with the other sensors' frames moved
 // to those nearest to the anchor's.
 //
@@ -74,8 +97,7 @@ pub fn nearest_sets(
     }
   }
 
-  var sets =
-    plain.map(set => timelines.map(times => nearest(times, timelines[anchor][set[anchor]])))
+  var sets = plain.map(set => nearest_frames(timelines, set, anchor))
   spec start = sets
   prove are_nearest(timelines, start, plain, anchor)
   prove every wanted: AnySets {

@@ -1209,3 +1209,55 @@ test "of the sensors whose nearest frames are too far apart, the first is blamed
       == " 1000  1100    0.1s     2  front     frames missing"
   })
 }
+
+const stereo = "left right --unit ms --tolerance 50ms --max-gap 250ms --anchor left"
+
+test "a line counts the sets without the nearest frames" with scenarios {
+  scenarios.run(main, autostart: false, () => {
+    write_files("left", "1000.jpg 1033.jpg 1067.jpg 1100.jpg 1133.jpg")
+    write_files("right", "1000.jpg 1033.jpg 1067.jpg 1133.jpg")
+    expect run_command(stereo) == CommandResult {
+      stdout: """
+        sensor  files  matched  unmatched  short  frozen  duplicate  unreadable  ignored
+        left        5        4          1      0       0          0           0        0
+        right       4        4          0      0       0          0           0        0
+        sets without the nearest frames: 2 of 4
+
+        start   end  length  sets  ended by  why
+         1000  1133  0.133s     4  left      no more frames (also silent: right)
+
+        1 stretch, 0.133s in all
+
+        """,
+    }
+
+    // The remedy is a tolerance below the time between pictures.
+    expect sets_of("{stereo} --tolerance 30ms")
+      == [1000, 1033, 1067, 1133].map(time => "{time}.jpg {time}.jpg")
+    expect not run_command("{stereo} --tolerance 30ms").stdout.contains("nearest")
+  })
+}
+
+test "a set that would be too wide is counted too, below the offsets" with scenarios {
+  scenarios.run(main, autostart: false, () => {
+    write_files("cam", "970.jpg 1035.jpg 1100.jpg")
+    write_files("lidar", "1025.bin 1125.bin")
+    write_files("radar", "1030.pcd 1110.pcd")
+    expect run_command("{wide} radar --offset lidar=-25ms --anchor lidar") == CommandResult {
+      stdout: """
+        sensor  files  matched  unmatched  short  frozen  duplicate  unreadable  ignored
+        cam         3        2          1      0       0          0           0        0
+        lidar       2        2          0      0       0          0           0        0
+        radar       2        2          0      0       0          0           0        0
+        lidar corrected by -0.025s
+        sets without the nearest frames: 1 of 2
+
+        start   end  length  sets  ended by  why
+         1000  1110   0.11s     2  cam       no more frames (also silent: lidar, radar)
+
+        1 stretch, 0.11s in all
+
+        """,
+    }
+  })
+}

@@ -6,7 +6,8 @@ import ./survey { Survey }
 import ./units { Unit }
 
 pub fn text(survey: Survey, unit: Unit) -> Text {
-  "{sensor_table(survey)}{corrections(survey, unit)}\n{stretch_table(survey, unit)}"
+  remarks = corrections(survey, unit) + not_nearest_line(survey)
+  "{sensor_table(survey)}{remarks}\n{stretch_table(survey, unit)}"
 }
 
 fn sensor_table(survey: Survey) -> Text {
@@ -41,6 +42,12 @@ fn corrections(survey: Survey, unit: Unit) -> Text {
   }
 
   unicode.format_table(rows, [])
+}
+
+fn not_nearest_line(survey: Survey) -> Text {
+  count = survey.lacks_nearest.count(lacks => lacks)
+  if count == 0 { return "" }
+  "sets without the nearest frames: {count} of {survey.sets.size}\n"
 }
 
 fn stretch_table(survey: Survey, unit: Unit) -> Text {

@@ -147,6 +147,16 @@ pub spec fn follows_if_any_can(
   }
 }
 
+// There's a long gap after the set at `last`, or else it's the last of all and none could follow.
+pub spec fn may_end(timelines: [Timeline], sets: [FrameSet], last: Int, limits: Limits) -> Bool {
+  0 <= last < sets.size
+    and if last + 1 < sets.size {
+      not is_in_time(timelines, sets[last], sets[last + 1], limits.max_gap)
+    } else {
+      every next: FrameSet { not can_follow(timelines, sets[last], next, limits) }
+    }
+}
+
 // Divides the sets into stretches, at each gap that's too long and nowhere else.
 pub fn split(timelines: [Timeline], sets: [FrameSet], limits: Limits) -> List<Stretch> {
   proved require every set in sets { is_matched(timelines, set, limits.tolerance) }

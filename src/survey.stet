@@ -24,6 +24,7 @@ pub spec fn Sensor.has_one_extension(self) -> Bool {
 pub type Survey {
   pub readonly sensors: List<Sensor>,
   pub readonly sets: List<FrameSet>,
+  pub readonly lacks_nearest: List<Bool>,  // one for each set, and all false without an anchor
   pub readonly stretches: List<Stretch>,
   pub readonly endings: List<Ending>,  // one for each stretch
 }
@@ -164,6 +165,12 @@ pub fn of(sensors: List<Sensor>, limits: Limits, anchor: Int? = none) -> Survey 
     }
   }
 
+  // Just the sets that lack the nearest frames are marked.
+  claim result.lacks_nearest.size == result.sets.size and every i, set in result.sets {
+    result.lacks_nearest[i]
+      == (anchor is some(sensor) and anchors.lacks_nearest(timelines_of(sensors), set, sensor))
+  }
+
   timelines = timelines_of(sensors)
   var sets = stretches.choose_sets(timelines, limits)
   if anchor is some(sensor) {
@@ -176,22 +183,48 @@ pub fn of(sensors: List<Sensor>, limits: Limits, anchor: Int? = none) -> Survey 
   }
 
   found = stretches.split(timelines, sets, limits)
-  tracks = tracks_of(sensors)
-  explained = found.map(stretch => {
-    last = sets[stretch.last]
-    could_go_on =
-      anchor is not none and stretches.latest_follower(timelines, last, limits) is not none
-    endings.explain(tracks, last, sets.get(stretch.last + 1), limits, could_go_on)
-  })
+  explained = endings_of(timelines, tracks_of(sensors), sets, found, limits, anchor is not none)
+  lacks_nearest = sets.map(
+    set => anchor is some(sensor) and not anchors.has_nearest_frames(timelines, set, sensor)
+  )
+  Survey { sensors, sets, lacks_nearest, stretches: found, endings: explained }
+}
 
-  // Each ending is true of its own stretch. Saying so here keeps the proof short.
-  prove every at, stretch in found {
+// Returns an ending for each of the stretches in `found`. Only with an anchor can one have ended
+// although a set could follow it.
+fn endings_of(
+  timelines: [Timeline],
+  tracks: List<Track>,
+  sets: [FrameSet],
+  found: [Stretch],
+  limits: Limits,
+  has_anchor: Bool,
+) -> List<Ending> {
+  proved require tracks.size == timelines.size and tracks.size > 0
+  proved require every s, times in timelines { tracks[s].times == times }
+  proved require matching.is_matching(timelines, sets, limits.tolerance)
+  proved require every stretch in found { stretches.may_end(timelines, sets, stretch.last, limits) }
+  claim result.size == found.size
+  claim every at, stretch in found {
     gap = break_after(tracks, sets, stretch, limits)
-    ending = explained[at]
+    ending = result[at]
     gap.has_cause(ending) and gap.blames_first_silence(ending) and gap.lists_the_silent(ending)
   }
 
-  Survey { sensors, sets, stretches: found, endings: explained }
+  claim every at, stretch in found {
+    gap = break_after(tracks, sets, stretch, limits)
+    every next: FrameSet {
+      if has_anchor and stretches.can_follow(timelines, gap.last, next, limits) {
+        gap.blames_first_far_apart(result[at])
+      }
+    }
+  }
+
+  found.map(stretch => {
+    last = sets[stretch.last]
+    could_go_on = has_anchor and stretches.latest_follower(timelines, last, limits) is not none
+    endings.explain(tracks, last, sets.get(stretch.last + 1), limits, could_go_on)
+  })
 }
 
 // The survey's claims rely on this, so it has claims of its own: no sound frame is left out.
