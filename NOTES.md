@@ -20,6 +20,7 @@ None.
     files renamed to their corrected times.
 11. With `--anchor`, whatever the allowed gap, every set has the nearest frames, unless those would
     somewhere break rule 1 or 2. No frame gives way to keep a stretch going.
+12. The reports count and mark exactly the sets that lack the nearest frames.
 
 ## Other rules
 - A span or a gap that's exactly at its limit is allowed.

@@ -95,8 +95,9 @@ A set goes without a nearest frame only if the nearest frames would:
 
 There a frame gives way toward the one that the set has without the option, which can displace its
 neighbors in turn. If any set is left with a frame that isn't that sensor's nearest, a line after the
-sensor table and any offsets says how many, as in `sets without the nearest frames: 2 of 4`. The exit
-code stays the same.
+sensor table and any offsets says how many, as in `sets without the nearest frames: 2 of 4`. With
+`--json`, each stretch that has any ends with their positions in its `"sets"`, counted from 0, as in
+`"not_nearest":[0,1]`. The exit code stays the same.
 
 ## Limits
 - With `--anchor`, one lost picture can leave most sets without the nearest frames, if the tolerance
@@ -195,6 +196,7 @@ And also:
   read, and the offsets in the line under the sensor table.
 - Tested: that a frame which gives way to avoid a reused frame or a wide set moves no further than it
   has to.
+- Tested: that both reports count and list exactly the sets that lack the nearest frames.
 - Tested: reading the options, the size of each unit, handing the listings to the proved steps,
   writing their answers into both reports, and the exit codes.
 - Checked as it runs: the program reads only in the folders that it's given, and the tolerance as

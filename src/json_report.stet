@@ -13,13 +13,15 @@ pub data SensorReport { name: Text, sound: Int, ignored: Int, rejected: List<Rej
 pub data RejectReport { file: Text, flaw: Flaw }
 
 // Each set has a file's name for each sensor, in the order of `sensors`. If any offset was given,
-// `times` has those files' corrected times, which their names no longer tell.
+// `times` has those files' corrected times, which their names no longer tell. If any sets lack the
+// frames nearest to the anchor's, `not_nearest` has their positions in `sets`.
 pub data StretchReport {
   start: QuotedInt,
   end: QuotedInt,
   ended_by: EndingReport,
   sets: List<List<Text>>,
   times: List<List<QuotedInt>>?,
+  not_nearest: List<Int>?,
 }
 
 pub data EndingReport { sensor: Text, cause: Text, file: Text?, also_silent: List<Text> }
@@ -55,7 +57,8 @@ fn stretch_report(survey: Survey, at: Int, has_offsets: Bool) -> StretchReport {
 
   times = if has_offsets { times_of(survey, stretch) } else { none }
   ended_by = ending_report(survey, survey.endings[at])
-  StretchReport { start: QuotedInt(start), end: QuotedInt(end), ended_by, sets, times }
+  not_nearest = not_nearest_in(survey, stretch)
+  StretchReport { start: QuotedInt(start), end: QuotedInt(end), ended_by, sets, times, not_nearest }
 }
 
 fn times_of(survey: Survey, stretch: Stretch) -> List<List<QuotedInt>> {
@@ -65,6 +68,15 @@ fn times_of(survey: Survey, stretch: Stretch) -> List<List<QuotedInt>> {
   }
 
   times
+}
+
+fn not_nearest_in(survey: Survey, stretch: Stretch) -> List<Int>? {
+  var positions = List<Int>()
+  for set in stretch.first..=stretch.last {
+    if survey.lacks_nearest[set] { positions.push(set - stretch.first) }
+  }
+
+  if positions.is_empty() { none } else { positions }
 }
 
 fn ending_report(survey: Survey, ending: Ending) -> EndingReport {

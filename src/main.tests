@@ -3,6 +3,7 @@ import json
 import sim
 import tasks
 import server/scenarios { CommandResult, run_command, write_file }
+import ./small_drives { Drive, SmallSpan }
 
 const usual = "cam lidar --unit ms --tolerance 10ms --max-gap 150ms"
 
@@ -1258,6 +1259,63 @@ test "a set that would be too wide is counted too, below the offsets" with scena
         1 stretch, 0.11s in all
 
         """,
+    }
+  })
+}
+
+test "JSON gives their positions, in the stretches that have any" with scenarios {
+  scenarios.run(main, autostart: false, () => {
+    write_files("left", "500.jpg 533.jpg 1000.jpg 1033.jpg 1067.jpg 1100.jpg 1133.jpg")
+    write_files("right", "520.jpg 553.jpg 1020.jpg 1053.jpg 1087.jpg 1153.jpg")
+    expect run_command("{stereo} --offset right=-20ms --json") == json_line([
+      `{"unit":"ms","sensors":[{"name":"left","sound":7,"ignored":0,"rejected":[]},`,
+      `{"name":"right","sound":6,"ignored":0,"rejected":[]}],`,
+      `"stretches":[{"start":"500","end":"533",`,
+      `"ended_by":{"sensor":"left","cause":"missing","also_silent":["right"]},`,
+      `"sets":[["500.jpg","520.jpg"],["533.jpg","553.jpg"]],`,
+      `"times":[["500","500"],["533","533"]]},`,
+      `{"start":"1000","end":"1133",`,
+      `"ended_by":{"sensor":"left","cause":"stopped","also_silent":["right"]},`,
+      `"sets":[["1033.jpg","1020.jpg"],["1067.jpg","1053.jpg"],["1100.jpg","1087.jpg"],`,
+      `["1133.jpg","1153.jpg"]],`,
+      `"times":[["1033","1000"],["1067","1033"],["1100","1067"],["1133","1133"]],`,
+      `"not_nearest":[0,1]}]}`,
+    ])
+  })
+}
+
+test "both reports tell of just the sets that lack the nearest frames" (
+  drive: Drive,
+  tolerance: SmallSpan,
+  slack: SmallSpan,
+) with scenarios {
+  timelines = small_drives.timelines_of(drive)
+  scenarios.run(main, autostart: false, () => {
+    var command = "--unit ms --tolerance {tolerance}ms --max-gap {tolerance + slack}ms"
+    for s, times in timelines {
+      write_files("s{s}", "notes.txt {times.map(time => "{time}").join(" ")}")
+      command.add(" s{s}")
+    }
+
+    for anchor in 0..timelines.size {
+      anchored = "{command} --anchor s{anchor}"
+      found = json.decode<json_report.Report>(run_command("{anchored} --json").stdout)
+      var lacking = 0
+      for stretch in found.stretches {
+        var positions = List<Int>()
+        for at, set in stretch.sets {
+          time = set[anchor].to_int() else panic("a name is a time")
+          nearest = timelines.map(times => "{times.sorted_by(other => (other - time).abs())[0]}")
+          if set != nearest { positions.push(at) }
+        }
+
+        expect stretch.not_nearest == if positions.is_empty() { none } else { positions }
+        lacking += positions.size
+      }
+
+      sets = found.stretches.sum(stretch => stretch.sets.size)
+      expect run_command(anchored).stdout.lines()[timelines.size + 1]
+        == if lacking == 0 { "" } else { "sets without the nearest frames: {lacking} of {sets}" }
     }
   })
 }

@@ -86,7 +86,8 @@ anchored = survey("with an anchor", ["--tolerance=50ms", "--anchor=lidar"])
 assert [len(each["sets"]) for each in anchored] == [len(each["sets"]) for each in plain]
 assert [(each["ended_by"]["sensor"], each["ended_by"]["cause"]) for each in anchored[:-1]] == endings[:-1]
 for stretch, original in zip(anchored, plain):
-    for times, plain_times in zip(times_in(stretch), times_in(original)):
+    not_nearest = []
+    for at, (times, plain_times) in enumerate(zip(times_in(stretch), times_in(original))):
         sweep = plain_times[lidar]
         assert max(times) - min(times) <= 50_000_000
         assert all(abs(a - sweep) <= abs(b - sweep) for a, b in zip(times, plain_times))
@@ -94,6 +95,10 @@ for stretch, original in zip(anchored, plain):
         # Beside a silence of the radar, its nearest frame can be too far from the cameras' nearest.
         wanted = [nearest(timeline, sweep) for timeline in timelines]
         assert times == wanted or max(wanted) - min(wanted) > 50_000_000
+        if times != wanted:
+            not_nearest.append(at)
+    assert stretch.get("not_nearest") == (not_nearest or None)
+    assert "not_nearest" not in original
 
 
 def stamp(taken):
