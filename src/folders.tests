@@ -94,3 +94,38 @@ test "frames that differ in the middle take one read each, even with the same he
   expect listed().errors.is_empty()
   expect Disk.read_at.calls.size + Disk.read_at_yielding.calls.size == 2
 }
+
+fn bytes_read() -> Int {
+  Disk.read_at.calls.sum(call => if call.result is :ok(count) { count } else { 0 })
+    + Disk.read_at_yielding.calls.sum(call => if call.result is :ok(count) { count } else { 0 })
+}
+
+// A sweep of zeros with one other byte, which is at a power of two or next to one.
+const sweep_bytes = 150_000
+
+type Power = Int where 0 <= it <= 17
+type Nudge = Int where -1 <= it <= 1
+type Sweeps = List<(Power, Nudge)> where it.size <= 4
+
+test "a file isn't read far past where it differs from every other" (sweeps: Sweeps) {
+  Fs.files["cam/calib.txt"] = []
+  places = sweeps.map(((power, nudge)) => (1 << power) + nudge)
+  var allowed = 0
+  for at, place in places {
+    var bytes = List.filled(sweep_bytes, u8(0))
+    bytes[place] = 1
+    Fs.files["cam/{at}"] = bytes
+
+    others = places[..at] + places[at + 1..]
+    in_common = others.map(other => if other == place { sweep_bytes } else { min(other, place) })
+    allowed += min(4 * (in_common.max() else 0), sweep_bytes) + 24_000
+  }
+
+  captures = listed().captures
+  expect places.size <= bytes_read() <= allowed
+  for a in captures {
+    for b in captures {
+      expect (a.contents == b.contents) == (places[a.time] == places[b.time])
+    }
+  }
+}
