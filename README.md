@@ -45,7 +45,13 @@ It exits with 0 if it found a stretch, and 1 if it found none. 2 means that ther
 after a wrong option, and 3 that there is one but some files couldn't be read.
 
 Four hours of four sensors, in 1.3 million small files that were cached, took 6 seconds and 300 MB
-on four cores. It reads 4 KB of each file, and the rest only if another file looks the same.
+on four cores.
+
+It reads 4 KiB from the middle of each file. If another in the folder has the same size and middle,
+it reads the file's first 8 KiB, then up to 32 KiB, 128 KiB and so on, and stops once no other is the
+same so far. So these are still read in full: files of at most 4 KiB, files that have an identical
+copy in the folder, such as frozen frames, and files that match another until their last step. That
+takes the same size and middle and, above 8 KiB, at least the same first quarter.
 
 ## Correcting a clock
 If a lidar stamps its frames 25 ms late, add -25 ms to each of its times:
@@ -190,6 +196,7 @@ And also:
 - Tested: listing the folders, that files have equal fingerprints (by SHA-256) just if they're
   identical, and that a file which changes while it's read is unreadable. A change that keeps the
   file's size and date may be missed.
+- Tested: how much of each file is read.
 - Tested: which folder and extensions a refusal names, and that no frame's name is left out.
 - Tested: that a survey with offsets is that of the same files renamed to their corrected times,
   reading an amount exactly, which files a refused offset names, that it's refused before any file is

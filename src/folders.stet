@@ -2,11 +2,17 @@
 import cores
 import io
 import sha256 { Sha256 }
+import system { FileTime }
 import ./frames { Capture, Fingerprint }
 import ./names { FrameNames }
 
 // Enough to tell almost any two live frames apart, in one read.
 const sample_bytes = 4096
+
+// A file that looks like another is read this far from its start, and then `growth` times as far
+// with each further part.
+const first_part_bytes = 8192
+const growth = 4
 
 pub data Listing {
   captures: List<Capture>,
@@ -14,38 +20,42 @@ pub data Listing {
   errors: List<io.Error>,  // one for each capture that couldn't be read
 }
 
-data Reading { name: Text, outcome: Outcome }
-type Outcome = read(Fingerprint) | failed(io.Error)
+// It leaves out the inode, which on some disks can differ each time that a file is opened.
+data Sample { size: Int, modified: FileTime, digest: [u8; 32] }
+
+// What's known of a file so far. The digest covers its sample, and its bytes before `read_to`.
+data Reading { sample: Sample, read_to: Int, digest: [u8; 32] }
+type Outcome = read(Reading) | failed(io.Error)
+
+fn Reading.fingerprint(self) -> Fingerprint { Fingerprint { size: @sample.size, digest: @digest } }
+
+// How many files have had each fingerprint, while they still had more to read. The cores share it,
+// so that most files of a frozen run are read to their end without being opened again.
+type Tally { counts: Map<Fingerprint, Int> = Map() }
+
+fn Tally.add(edit self, reading: Reading) {
+  if reading.read_to < reading.sample.size { @counts.increment(reading.fingerprint()) }
+}
+
+// The file has more to read, and another is the same so far.
+fn Tally.needs_more(self, reading: Reading) -> Bool {
+  @counts.get(reading.fingerprint()) is some(count) and count > 1
+}
+
+locked port Seen = Tally { add, needs_more }
 
 // A file that can't be read is only noted.
-//
-// A drive can fill terabytes, so each file is first known by its size and a sample. Only files that
-// have both in common with another are read in full.
 pub fn list(folder: io.Folder, chosen: FrameNames) -> Listing {
   claim if succeeds {
     result.captures.size == chosen.timed.size
       and every at, capture in result.captures { (capture.name, capture.time) == chosen.timed[at] }
   }
 
-  sampled = cores.map(chosen.timed, ((name, _)) => Reading { name, outcome: sample(folder, name) })
-
-  var counts = Map<Fingerprint, Int>()
-  for reading in sampled {
-    if reading.outcome is :read(found) { counts.increment(found) }
-  }
-
-  outcomes = cores.map(sampled, reading => {
-    if reading.outcome is :read(found) and found.size > sample_bytes and counts.get(found) != 1 {
-      read_in_full(folder, reading.name, found)
-    } else {
-      reading.outcome
-    }
-  })
-
+  outcomes = tell_apart(folder, chosen)
   var listing = Listing { captures: [], ignored: chosen.ignored, errors: [] }
   for at, (name, time) in chosen.timed {
     outcome = outcomes[at]
-    contents = if outcome is :read(found) { found } else { none }
+    contents = if outcome is :read(reading) { reading.fingerprint() } else { none }
     listing.captures.push(Capture { name, time, contents })
     if outcome is :failed(error) { listing.errors.push(error) }
   }
@@ -53,34 +63,71 @@ pub fn list(folder: io.Folder, chosen: FrameNames) -> Listing {
   listing
 }
 
-fn sample(folder: io.Folder, name: Str) -> Outcome {
-  :read(sample_of(folder.open(name))) catch error { :failed(error) }
+// A drive can fill terabytes, so each file is first known by its size and a sample. Files that have
+// both in common with another are read further, each only until no other is like it.
+fn tell_apart(folder: io.Folder, chosen: FrameNames) -> List<Outcome> {
+  var outcomes = cores.map(chosen.timed, ((name, _)) => start_reading(folder, name))
+  with Seen = Tally {} {
+    for outcome in outcomes {
+      if outcome is :read(reading) { Seen.add(reading) }
+    }
+
+    // A file that gets ahead of its copies stops too soon, so every round looks at them all again.
+    loop {
+      var alike = List<(Int, Reading)>()
+      for at, outcome in outcomes {
+        if outcome is :read(reading) and Seen.needs_more(reading) { alike.push((at, reading)) }
+      }
+
+      if alike.is_empty() { break }
+      further =
+        cores.map(alike, ((at, reading)) => read_further(folder, chosen.timed[at].0, reading))
+      for i, (at, _) in alike { outcomes[at] = further[i] }
+    }
+  }
+
+  outcomes
 }
 
-// The sample is from the middle, since headers and padding are alike in every frame.
-fn sample_of(file: io.File) -> Fingerprint {
+fn start_reading(folder: io.Folder, name: Str) -> Outcome {
+  sample = sample_of(folder.open(name)) catch error { return :failed(error) }
+  read_to = if sample.size <= sample_bytes { sample.size } else { 0 }
+  :read(Reading { sample, read_to, digest: sample.digest })
+}
+
+// The sample is from the middle, since headers are alike in every frame.
+fn sample_of(file: io.File) -> Sample {
   // `fail_if_changed` would cost every file a third system call, to find its size.
   before = file.stat()
   size = before.size
   length = min(size, sample_bytes)
   middle = file.read_exact((size - length) / 2, length) else fail file.error(:changed)
   if file.stat() != before { fail file.error(:changed) }
-  Fingerprint { size, digest: sha256.sha256(middle) }
+  Sample { size, modified: before.modified, digest: sha256.sha256(middle) }
 }
 
-fn read_in_full(folder: io.Folder, name: Str, sampled: Fingerprint) -> Outcome {
+fn read_further(folder: io.Folder, name: Str, take reading: Reading) -> Outcome {
   {
     file = folder.open(name)
-    var hash = Sha256.new()
-    file.fail_if_changed(() => {
-      // With another sample, it might be a copy of a file that isn't being read in full.
-      if sample_of(file) != sampled { fail file.error(:changed) }
-      file.read_with(chunk => hash.add(chunk))
-    })
+    while Seen.needs_more(reading) {
+      reading.add_part(file)
+      Seen.add(reading)
+    }
 
-    if hash.size() != sampled.size { fail file.error(:changed) }
-    :read(Fingerprint { size: sampled.size, digest: hash.digest() })
+    // This comes last, to notice a change while the file was open as well as one before.
+    if sample_of(file) != reading.sample { fail file.error(:changed) }
+    :read(reading)
   } catch error {
     :failed(error)
   }
+}
+
+fn Reading.add_part(edit self, file: io.File) {
+  length = min(max(@read_to * growth, first_part_bytes), @sample.size) - @read_to
+  var part = Sha256.new()
+  file.read_with(at: @read_to, max_bytes: length, chunk => part.add(chunk))
+  if part.size() != length { fail file.error(:changed) }
+
+  @read_to += length
+  @digest = sha256.sha256(concat([@digest, part.digest()]))
 }

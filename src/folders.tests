@@ -129,3 +129,23 @@ test "a file isn't read far past where it differs from every other" (sweeps: Swe
     }
   }
 }
+
+test "files that are read at the same time are told apart, whichever gets ahead" {
+  places = [0, 10_000, 10_000, 39_999, 39_998, 39_999]
+  for at, place in places {
+    var bytes = List.filled(40_000, u8(0))
+    bytes[place] = 1
+    Fs.files["cam/{at}"] = bytes
+  }
+
+  simulate(() => {
+    listing = listed() catch _ { return }
+    readable = listing.captures.filter(capture => capture.contents is not none)
+    expect readable.size + listing.errors.size == places.size
+    for a in readable {
+      for b in readable {
+        expect (a.contents == b.contents) == (places[a.time] == places[b.time])
+      }
+    }
+  })
+}

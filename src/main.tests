@@ -174,7 +174,13 @@ fn camera_rejects(outcome: CommandResult) -> List<Text> {
 test "a file that changes while it's read is unreadable" with scenarios {
   size = each(10, 4096, 4097, 100_000)
   before = List.filled(size, u8('a'))
-  after = List.filled(size + each(-1, 0, 1), u8('b'))
+  var after = List.filled(size + each(-1, 0, 1), u8('b'))
+
+  // If only the ends change, the sample stays the same, and the two copies are told apart later.
+  if each(false, true) {
+    for at in 1..after.size - 1 { after[at] = 'a' }
+  }
+
   scenarios.run(main, autostart: false, () => {
     write_file("cam/0.jpg", before)
     write_file("cam/200.jpg", after)
@@ -1316,6 +1322,29 @@ test "both reports tell of just the sets that lack the nearest frames" (
       sets = found.stretches.sum(stretch => stretch.sets.size)
       expect run_command(anchored).stdout.lines()[timelines.size + 1]
         == if lacking == 0 { "" } else { "sets without the nearest frames: {lacking} of {sets}" }
+    }
+  })
+}
+
+test "padded sweeps are frozen only if they're identical to the last byte" with scenarios {
+  scenarios.run(main, autostart: false, () => {
+    write_file("lidar/1000.bin", "a".pad_end(13_000, '0'))
+    for time in [1100, 1200] { write_file("lidar/{time}.bin", "b".pad_end(13_000, '0')) }
+    write_file("lidar/1300.bin", "b".pad_end(12_999, '0') + "1")
+    write_file("lidar/1400.bin", "c".pad_end(13_000, '0'))
+    write_file("lidar/1500.bin", "c".pad_end(8700, '0') + "1".pad_end(4300, '0'))
+    expect run_command("lidar --unit ms --tolerance 10ms --max-gap 150ms") == CommandResult {
+      stdout: """
+        sensor  files  matched  unmatched  short  frozen  duplicate  unreadable  ignored
+        lidar       6        4          0      0       2          0           0        0
+
+        start   end  length  sets  ended by  why
+         1000  1000      0s     1  lidar     frozen at 1100.bin
+         1300  1500    0.2s     3  lidar     no more frames
+
+        2 stretches, 0.2s in all
+
+        """,
     }
   })
 }
