@@ -110,6 +110,10 @@ sensor table and any offsets says how many, as in `sets without the nearest fram
   reaches the anchor's next frame. Take two cameras on one trigger, with 1,800 pictures at 30 a
   second, `--tolerance 50ms` and one as the anchor. If the other loses its tenth from the end, 1,790
   of 1,799 sets are a picture apart. The remedy is a tolerance below the time between pictures.
+- An anchor can cost usable time. With sweeps at 1000 and 1100, pictures at 995, 1030 and 1130, a
+  tolerance of 50 and a gap of 110, one stretch of 130 ms becomes two, of 35 ms in all.
+- A stretch of one set counts as usable time, from its earliest frame to its latest. So a gap that a
+  sensor can never meet, such as 90 ms for a 10 Hz lidar, can still give a third of the drive.
 - The program never guesses an offset, since at 30 frames a second 25 ms late looks just like 8 ms
   early. It has to come from calibration.
 - An offset's amount is read as a tolerance is, and so can be at most about 292 years either way.
@@ -119,10 +123,13 @@ sensor table and any offsets says how many, as in `sets without the nearest fram
   passes: if its only copy is unreadable (the exit code is 3), or if it's being rewritten with the
   same size and date, as through a memory mapping (there may be no sign).
 - Contents aren't decoded or checked. A full-sized file of garbage or zeros is sound, and so are two
-  old pictures that take turns.
+  old pictures that take turns. So is a picture that was cut off, unless `--min-bytes` rejects it.
+- A frozen picture passes if its file holds anything that changes, such as the time in its header.
+- A copy of a folder passes for a second sensor.
 - If no sensor fell silent, the blame is a best guess, by the rules in NOTES.md. When two clocks
-  drift apart, one is still named. With two sensors, a harmless loss of one may be blamed when the
-  other's clock jumped. A sensor that writes in bursts may be blamed for another's loss.
+  drift apart, one is still named. With two sensors or more, a harmless loss of one may be blamed
+  when another's clock jumped. A sensor that writes in bursts may be blamed for another's loss. A
+  loss before a stretch's last set isn't seen, so another sensor may be blamed as out of step.
 
 ## What's proved
 Of a name:
