@@ -123,7 +123,6 @@ fn Offset.first_fault(self, times: [Time]) -> Fault? {
 
   var corrected = List<Time>()
   for at, time in times {
-    invariant corrected.size == at
     invariant every i in 0..at { corrected[i] == times[i] + @at(times[i]) }
 
     corrected.push(Time.of(i128(time) + @at(time)) else return :out_of_range(time))

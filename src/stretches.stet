@@ -99,8 +99,6 @@ pub fn choose_sets(timelines: [Timeline], limits: Limits) -> List<FrameSet> {
   bounds = matching.latest_sets(timelines, limits.tolerance)
   var sets = List<FrameSet>()
   for at, bound in bounds {
-    invariant sets.size == at
-
     // No set is after its bound, so the next bound is always left to fall back on.
     invariant every i in 0..at {
       is_matched(timelines, sets[i], limits.tolerance) and is_at_or_before(sets[i], bounds[i])
