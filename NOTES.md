@@ -41,7 +41,7 @@ None.
   and a duplicate that's identical to the run's frames counts toward its length.
 - A file has one flaw: the first of unreadable, short, duplicate and frozen that applies.
 - A file whose size or date changes from the start of its first read to the end of its last counts
-  as unreadable. So does one whose sample has changed after a later read.
+  as unreadable. So does one that's read beyond its middle, if that is no longer the same.
 - An extension begins with a letter, so `12.5.png` is ignored, and isn't taken for 12. So is a
   number above 2^63 - 1. `--extension` may have dots in it, as `pcd.bin` does.
 - Whether a folder's extensions differ goes by names alone, even for files that are empty or

@@ -50,8 +50,8 @@ on four cores.
 It reads 4 KiB from the middle of each file. If another in the folder has the same size and middle,
 it reads the file's first 8 KiB, then up to 32 KiB, 128 KiB and so on, and stops once no other is the
 same so far. So these are still read in full: files of at most 4 KiB, files that have an identical
-copy in the folder, such as frozen frames, and files that match another until their last step. That
-takes the same size and middle and, above 8 KiB, at least the same first quarter.
+copy in the folder, such as frozen frames, and files that first differ from another in the last of
+those parts. In a file of over 8 KiB, that part begins at least a quarter of the way in.
 
 ## Correcting a clock
 If a lidar stamps its frames 25 ms late, add -25 ms to each of its times:
@@ -92,7 +92,7 @@ go by the new sets, so two stretches may join, or one may divide. The last `--an
 
 **A tight gap gives more stretches with an anchor,** since no frame gives way to keep a stretch
 going. If the camera above loses 1100, the sweeps get 1000, 1133 and 1200, and `--max-gap 130ms`
-divides them after the first, and blames the camera. To ride out a lost picture, allow at least the
+divides them after the first, and blames the camera. To ride out a lost picture, allow more than the
 time between sweeps plus the time between pictures.
 
 A set goes without a nearest frame only if the nearest frames would:
