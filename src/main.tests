@@ -7,9 +7,12 @@ import ./small_drives { Drive, SmallSpan }
 
 const usual = "cam lidar --unit ms --tolerance 10ms --max-gap 150ms"
 
+// Runs a test's commands on a machine with an empty disk.
+fn play(scene: fn()) { scenarios.run(main, autostart: false, scene) }
+
 // Runs a test's commands beside two sensors that agree at 0, 100 and 200.
 fn with_drive(scene: fn()) {
-  scenarios.run(main, autostart: false, () => {
+  play(() => {
     for time in [0, 100, 200] {
       write_file("cam/{time}.jpg", "picture {time}")
       write_file("lidar/{time + 10}.bin", "scan {time}")
@@ -104,7 +107,7 @@ test "an extension tells frames from their sidecars" with scenarios {
 }
 
 test "an empty extension tells bare names from their sidecars" with scenarios {
-  scenarios.run(main, autostart: false, () => {
+  play(() => {
     write_files("cam", "1000 1100 1000.json 1100.json 1200.json")
     write_files("lidar", "1004.bin 1104.bin 1204.bin")
     choice = each("--extension cam=", `--extension "" --extension lidar=bin`)
@@ -181,7 +184,7 @@ test "a file that changes while it's read is unreadable" with scenarios {
     for at in 1..after.size - 1 { after[at] = 'a' }
   }
 
-  scenarios.run(main, autostart: false, () => {
+  play(() => {
     write_file("cam/0.jpg", before)
     write_file("cam/200.jpg", after)
     var times_unreadable = 0
@@ -252,7 +255,7 @@ fn mixed_refusal(folder: Str, extensions: Str) -> CommandResult {
 }
 
 test "sidecars that outlast their pictures don't pass for them" with scenarios {
-  scenarios.run(main, autostart: false, () => {
+  play(() => {
     write_files("cam", "1000.jpg 1100.jpg 1200.jpg")
     write_files("cam", "1000.json 1100.json 1200.json 1300.json 1400.json 1500.json")
     write_files("lidar", "1004.bin 1104.bin 1204.bin 1304.bin 1404.bin 1504.bin")
@@ -274,7 +277,7 @@ test "sidecars that outlast their pictures don't pass for them" with scenarios {
 }
 
 test "capitals matter, even in an empty file's name, and the folder is named" with scenarios {
-  scenarios.run(main, autostart: false, () => {
+  play(() => {
     write_files("cam", "1000.jpg 1000.json 1100.jpg")
     write_files("lidar", "1004.bin 1104.bin")
     write_file("lidar/1204.BIN", "")
@@ -284,7 +287,7 @@ test "capitals matter, even in an empty file's name, and the folder is named" wi
 }
 
 test "ignored names and leading zeros don't make a second extension" with scenarios {
-  scenarios.run(main, autostart: false, () => {
+  play(() => {
     write_files("cam", "1000.jpg 1100.jpg 1200.jpg.part notes.txt")
     write_files("lidar", "1004 1104 1204 01204")
     expect run_command(usual) == CommandResult {
@@ -355,7 +358,7 @@ test "a survey is printed just if each sensor's frames have one extension" (
   radar: DrawnFolder,
   cam: DrawnFolder,
 ) with scenarios {
-  scenarios.run(main, autostart: false, () => {
+  play(() => {
     folders = "{radar.write("radar")} {cam.write("cam")}"
     outcome = run_command("{folders} --unit ms --tolerance 0s --max-gap 1s --json")
     for (name, drawn) in [("radar", radar), ("cam", cam)] {
@@ -377,7 +380,7 @@ fn limits_refusal() -> CommandResult {
 }
 
 test "swapped limits are refused, by the times as given, and equal ones aren't" with scenarios {
-  scenarios.run(main, autostart: false, () => {
+  play(() => {
     write_files("cam", "1000.jpg 1100.jpg 1200.jpg 1300.jpg")
     write_files("lidar", "1060.bin 1160.bin 1260.bin 1360.bin")
     command = "cam lidar --unit ms"
@@ -443,7 +446,7 @@ fn record_every_ending() {
 }
 
 test "both reports say which sensor ended each stretch, and why" with scenarios {
-  scenarios.run(main, autostart: false, () => {
+  play(() => {
     record_every_ending()
     command = "cam lidar radar --unit us --tolerance 10us --max-gap 150us"
     expect run_command(command).stdout == """
@@ -517,7 +520,7 @@ fn record(folder: Str, ticks: [Tick]) -> List<Text?> {
 
 // A stretch is a run of ticks at which both sensors have sound frames of the same name.
 test "the command agrees with a plain model" (ticks: Ticks) with scenarios {
-  scenarios.run(main, autostart: false, () => {
+  play(() => {
     cam = record("cam", ticks.map(pair => pair.0))
     lidar = record("lidar", ticks.map(pair => pair.1))
     agreed = List.filled_by(ticks.size, at => if cam[at] == lidar[at] { cam[at] } else { none })
@@ -546,7 +549,7 @@ fn sets_of(arguments: Str) -> List<Text> {
 }
 
 test "an offset pairs each sweep with the right picture" with scenarios {
-  scenarios.run(main, autostart: false, () => {
+  play(() => {
     record_late_lidar()
     expect sets_of(usual) == ["1033.jpg 1025.bin", "1133.jpg 1125.bin", "1233.jpg 1225.bin"]
     offsets = each(
@@ -621,7 +624,7 @@ fn clash_refusal(folder: Str, earlier: Str, later: Str) -> CommandResult {
 }
 
 test "the earliest file whose corrected time is out of range is named" with scenarios {
-  scenarios.run(main, autostart: false, () => {
+  play(() => {
     write_files("cam", "0.jpg 100.jpg")
     write_files("lidar", "24.bin 124.bin")
     expect run_command("{usual} --offset lidar={each("-25ms", "-1s")}")
@@ -635,7 +638,7 @@ test "the earliest file whose corrected time is out of range is named" with scen
 }
 
 test "the earliest files that clash are named, even if they'd be rejected" with scenarios {
-  scenarios.run(main, autostart: false, () => {
+  play(() => {
     write_files("cam", "1000.jpg 1100.jpg 1200.jpg")
     write_files("lidar", "1004.bin 1104.bin")
     write_file("lidar/1204.bin", "")
@@ -664,7 +667,7 @@ test "the last sensor's offset is refused before any file is read" with scenario
 }
 
 test "a line under the sensor table gives a plain offset" with scenarios {
-  scenarios.run(main, autostart: false, () => {
+  play(() => {
     record_late_lidar()
     expect run_command("{usual} --offset lidar=-25ms") == CommandResult {
       stdout: """
@@ -684,7 +687,7 @@ test "a line under the sensor table gives a plain offset" with scenarios {
 }
 
 test "after a clock jumps, the blame goes by corrected times and real names" with scenarios {
-  scenarios.run(main, autostart: false, () => {
+  play(() => {
     write_files("cam", "1000.jpg 1100.jpg 1200.jpg 1300.jpg 1400.jpg 1500.jpg 1600.jpg")
     write_files("lidar", "1004.bin 1104.bin 2204.bin 2304.bin 2504.bin 2604.bin")
     write_file("lidar/2404.bin", "")
@@ -707,7 +710,7 @@ test "after a clock jumps, the blame goes by corrected times and real names" wit
 }
 
 test "each sensor's last offsets win, and a rejected file counts for its line" with scenarios {
-  scenarios.run(main, autostart: false, () => {
+  play(() => {
     write_files("cam", "0.jpg 100.jpg 200.jpg")
     write_files("lidar", "30.bin 130.bin 230.bin 0230.bin notes.txt")
     write_files("radar", "20.bin 120.bin 220.bin")
@@ -753,7 +756,7 @@ test "the line goes by the earliest and latest frames, and needs one" with scena
 }
 
 test "with an offset, JSON has each frame's corrected time" with scenarios {
-  scenarios.run(main, autostart: false, () => {
+  play(() => {
     write_files("cam", "1000.jpg 1100.jpg 1200.jpg 1300.jpg 1400.jpg")
     write_files("lidar", "1020.bin 1122.bin 1233.bin 1345.bin 1451.bin")
     expected = [
@@ -772,7 +775,7 @@ test "with an offset, JSON has each frame's corrected time" with scenarios {
 }
 
 test "an hour's drift is corrected to the nanosecond" with scenarios {
-  scenarios.run(main, autostart: false, () => {
+  play(() => {
     write_files("cam", "1798763381122222217.jpg 1798763381221222218.jpg")
     write_files("lidar", "1798763400123456789.bin 1798763400223456790.bin")
     expected = [
@@ -803,7 +806,7 @@ test "even an offset of zero gives every stretch its times" with scenarios {
 }
 
 test "duplicates are listed by their real names, whatever their corrected time" with scenarios {
-  scenarios.run(main, autostart: false, () => {
+  play(() => {
     write_files("cam", "04 004")
     outcome = run_command("cam --unit ms --tolerance 0s --max-gap 1s --json --offset cam=-4ms")
     expect camera_rejects(outcome) == ["004 duplicate", "04 duplicate"]
@@ -874,7 +877,7 @@ test "a survey with offsets is that of the renamed files, or is refused" (
   cam: WrongClock,
   lidar: WrongClock,
 ) with scenarios {
-  scenarios.run(main, autostart: false, () => {
+  play(() => {
     limits = "--unit ms --tolerance 3ms --max-gap 5ms --json"
     clocks = [("cam", cam), ("lidar", lidar)]
     var command = "cam lidar {limits}"
@@ -941,7 +944,7 @@ fn record_shared_trigger() {
 fn json_line(parts: [Str]) -> CommandResult { CommandResult { stdout: "{parts.join("")}\n" } }
 
 test "an anchor pairs each sweep with the picture that was taken with it" with scenarios {
-  scenarios.run(main, autostart: false, () => {
+  play(() => {
     record_shared_trigger()
     anchor = each("lidar", "lidar/", "radar --anchor lidar")
     expect run_command("{wide} --anchor {anchor}") == CommandResult {
@@ -961,7 +964,7 @@ test "an anchor pairs each sweep with the picture that was taken with it" with s
 }
 
 test "without an anchor, each sweep has the latest picture within the tolerance" with scenarios {
-  scenarios.run(main, autostart: false, () => {
+  play(() => {
     record_shared_trigger()
     expect run_command("{wide} --json") == json_line([
       `{"unit":"ms","sensors":[{"name":"cam","sound":9,"ignored":0,"rejected":[]},`,
@@ -974,7 +977,7 @@ test "without an anchor, each sweep has the latest picture within the tolerance"
 }
 
 test "each of the other sensors gives its nearest frame, or the earlier of two" with scenarios {
-  scenarios.run(main, autostart: false, () => {
+  play(() => {
     write_files("cam", "990.jpg 1010.jpg 1030.jpg 1085.jpg 1104.jpg 1135.jpg 1196.jpg 1230.jpg")
     write_files("lidar", "1000.bin 1100.bin 1200.bin")
     write_files("radar", "975.pcd 1025.pcd 1075.pcd 1120.pcd 1170.pcd 1220.pcd")
@@ -991,7 +994,7 @@ test "each of the other sensors gives its nearest frame, or the earlier of two" 
 }
 
 test "a rejected file is never the nearest frame" with scenarios {
-  scenarios.run(main, autostart: false, () => {
+  play(() => {
     write_files("cam", "980.jpg 1030.jpg 1075.jpg 1120.jpg 1140.jpg 1190.jpg 1215.jpg 1240.jpg")
     write_file("cam/1000.jpg", "")
     for time in [1095, 1105] { write_file("cam/{time}.jpg", "same\n") }
@@ -1011,7 +1014,7 @@ test "a rejected file is never the nearest frame" with scenarios {
 }
 
 test "nearness goes by corrected times" with scenarios {
-  scenarios.run(main, autostart: false, () => {
+  play(() => {
     record_pictures(9)
     write_files("lidar", "1025.bin 1125.bin 1225.bin")
     expect run_command("{wide} --offset lidar=-25ms --json --anchor lidar") == json_line([
@@ -1026,7 +1029,7 @@ test "nearness goes by corrected times" with scenarios {
 }
 
 test "the last anchor wins, and the stretches and blame go by its sets" with scenarios {
-  scenarios.run(main, autostart: false, () => {
+  play(() => {
     record_pictures(20)
     write_files("lidar", "1002.bin 1102.bin 1202.bin 1502.bin 1602.bin")
     write_file("lidar/1302.bin", "")
@@ -1048,7 +1051,7 @@ test "the last anchor wins, and the stretches and blame go by its sets" with sce
 }
 
 test "an anchor keeps its frames, even if it has nearer ones" with scenarios {
-  scenarios.run(main, autostart: false, () => {
+  play(() => {
     write_files("cam", "1000.jpg 1100.jpg 1200.jpg")
     for time in 985..=1235 by 25 { write_files("lidar", "{time}.bin") }
     expect run_command("{usual} --tolerance 40ms --json --anchor lidar") == json_line([
@@ -1062,7 +1065,7 @@ test "an anchor keeps its frames, even if it has nearer ones" with scenarios {
 }
 
 test "the nearest frames can join two stretches, or divide one" with scenarios {
-  scenarios.run(main, autostart: false, () => {
+  play(() => {
     write_files("cam", "995.jpg 1040.jpg 1130.jpg")
     write_files("lidar", "1000.bin 1080.bin")
     expect total("{wide} --max-gap 85ms") == "2 stretches, 0.09s in all"
@@ -1076,7 +1079,7 @@ test "the nearest frames can join two stretches, or divide one" with scenarios {
 }
 
 test "an anchor that isn't one of the folders is refused before any file is read" with scenarios {
-  scenarios.run(main, autostart: false, () => {
+  play(() => {
     record_shared_trigger()
     refused = refusal("--anchor: radar isn't one of the folders (see --help)")
     expect run_command("{wide} --anchor radar") == refused
@@ -1122,7 +1125,7 @@ fn pictures_by_stretch(arguments: Str) -> List<Text> {
 }
 
 test "a lost picture doesn't cost the earlier sweeps their nearest" with scenarios {
-  scenarios.run(main, autostart: false, () => {
+  play(() => {
     record_lost_pictures(1001, [1300])
     expect pictures_by_stretch("{wide} --max-gap 130ms --anchor lidar")
       == ["1000.jpg 1100.jpg 1200.jpg", "1333.jpg 1400.jpg"]
@@ -1130,7 +1133,7 @@ test "a lost picture doesn't cost the earlier sweeps their nearest" with scenari
 }
 
 test "lost pictures don't cost the later sweeps their nearest" with scenarios {
-  scenarios.run(main, autostart: false, () => {
+  play(() => {
     record_lost_pictures(999, [1200, 1233])
     expect pictures_by_stretch("{wide} --max-gap 120ms --anchor lidar")
       == ["1000.jpg 1100.jpg 1167.jpg", "1300.jpg 1400.jpg"]
@@ -1138,7 +1141,7 @@ test "lost pictures don't cost the later sweeps their nearest" with scenarios {
 }
 
 test "a lost picture is blamed where the nearest frames end a stretch" with scenarios {
-  scenarios.run(main, autostart: false, () => {
+  play(() => {
     record_lost_pictures(1001, [1300])
     expect run_command("{wide} --max-gap 130ms --anchor lidar") == CommandResult {
       stdout: """
@@ -1158,7 +1161,7 @@ test "a lost picture is blamed where the nearest frames end a stretch" with scen
 }
 
 test "without an anchor, a lost picture ends no stretch that could go on" with scenarios {
-  scenarios.run(main, autostart: false, () => {
+  play(() => {
     record_lost_pictures(1001, [1300])
     expect run_command("{wide} --max-gap 130ms --json") == json_line([
       `{"unit":"ms","sensors":[{"name":"cam","sound":14,"ignored":0,"rejected":[]},`,
@@ -1172,7 +1175,7 @@ test "without an anchor, a lost picture ends no stretch that could go on" with s
 }
 
 test "a rejected file is named where the nearest frames end a stretch" with scenarios {
-  scenarios.run(main, autostart: false, () => {
+  play(() => {
     record_lost_pictures(999, [1200, 1233])
     write_file("cam/1200.jpg", "")
     expect run_command("{wide} --max-gap 120ms --anchor lidar --json") == json_line([
@@ -1190,7 +1193,7 @@ test "a rejected file is named where the nearest frames end a stretch" with scen
 }
 
 test "of the sensors whose nearest frames are too far apart, the first is blamed" with scenarios {
-  scenarios.run(main, autostart: false, () => {
+  play(() => {
     write_files("lidar", "1000.bin 1100.bin 1200.bin 1300.bin")
     for time in 1000..=1330 by 30 { write_files("rear", "{time}.jpg") }
     write_files("front", "1000.jpg 1033.jpg 1066.jpg 1100.jpg 1133.jpg 1166.jpg")
@@ -1220,7 +1223,7 @@ test "of the sensors whose nearest frames are too far apart, the first is blamed
 const stereo = "left right --unit ms --tolerance 50ms --max-gap 250ms --anchor left"
 
 test "a line counts the sets without the nearest frames" with scenarios {
-  scenarios.run(main, autostart: false, () => {
+  play(() => {
     write_files("left", "1000.jpg 1033.jpg 1067.jpg 1100.jpg 1133.jpg")
     write_files("right", "1000.jpg 1033.jpg 1067.jpg 1133.jpg")
     expect run_command(stereo) == CommandResult {
@@ -1246,7 +1249,7 @@ test "a line counts the sets without the nearest frames" with scenarios {
 }
 
 test "a set that would be too wide is counted too, below the offsets" with scenarios {
-  scenarios.run(main, autostart: false, () => {
+  play(() => {
     write_files("cam", "970.jpg 1035.jpg 1100.jpg")
     write_files("lidar", "1025.bin 1125.bin")
     write_files("radar", "1030.pcd 1110.pcd")
@@ -1270,7 +1273,7 @@ test "a set that would be too wide is counted too, below the offsets" with scena
 }
 
 test "JSON gives their positions, in the stretches that have any" with scenarios {
-  scenarios.run(main, autostart: false, () => {
+  play(() => {
     write_files("left", "500.jpg 533.jpg 1000.jpg 1033.jpg 1067.jpg 1100.jpg 1133.jpg")
     write_files("right", "520.jpg 553.jpg 1020.jpg 1053.jpg 1087.jpg 1153.jpg")
     expect run_command("{stereo} --offset right=-20ms --json") == json_line([
@@ -1296,7 +1299,7 @@ test "both reports tell of just the sets that lack the nearest frames" (
   slack: SmallSpan,
 ) with scenarios {
   timelines = small_drives.timelines_of(drive)
-  scenarios.run(main, autostart: false, () => {
+  play(() => {
     var command = "--unit ms --tolerance {tolerance}ms --max-gap {tolerance + slack}ms"
     for s, times in timelines {
       write_files("s{s}", "notes.txt {times.map(time => "{time}").join(" ")}")
@@ -1327,7 +1330,7 @@ test "both reports tell of just the sets that lack the nearest frames" (
 }
 
 test "padded sweeps are frozen only if they're identical to the last byte" with scenarios {
-  scenarios.run(main, autostart: false, () => {
+  play(() => {
     write_file("lidar/1000.bin", "a".pad_end(13_000, '0'))
     for time in [1100, 1200] { write_file("lidar/{time}.bin", "b".pad_end(13_000, '0')) }
     write_file("lidar/1300.bin", "b".pad_end(12_999, '0') + "1")
