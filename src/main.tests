@@ -3,6 +3,7 @@ import json
 import sim
 import tasks
 import server/scenarios { CommandResult, run_command, write_file }
+import ./json_report { Report }
 import ./small_drives { Drive, SmallSpan }
 
 const usual = "cam lidar --unit ms --tolerance 10ms --max-gap 150ms"
@@ -29,6 +30,12 @@ fn write_files(folder: Str, names: Str) {
 
 // Returns the report's last line.
 fn total(arguments: Str) -> Text { run_command(arguments).stdout.lines().last() else "" }
+
+// Returns the report that a command with --json printed.
+fn decoded(outcome: CommandResult) -> Report { json.decode<Report>(outcome.stdout) }
+
+// What a command gives if it succeeds, and prints these parts as one line.
+fn json_line(parts: [Str]) -> CommandResult { CommandResult { stdout: "{parts.join("")}\n" } }
 
 test "a drive with one stretch" with scenarios {
   with_drive(() => {
@@ -168,7 +175,7 @@ test "any sensor's unreadable files exit with 3, even if there is no stretch" wi
 
 // Returns each of the camera's rejected files, as in "0.jpg short".
 fn camera_rejects(outcome: CommandResult) -> List<Text> {
-  found = json.decode<json_report.Report>(outcome.stdout)
+  found = decoded(outcome)
   found.sensors[0].rejected.map(reject => "{reject.file} {reject.flaw.name}")
 }
 
@@ -369,7 +376,7 @@ test "a survey is printed just if each sensor's frames have one extension" (
       }
     }
 
-    found = json.decode<json_report.Report>(outcome.stdout)
+    found = decoded(outcome)
     expect found.sensors.map(sensor => sensor.sound + sensor.rejected.size)
       == [radar.frames().size, cam.frames().size]
   })
@@ -413,7 +420,7 @@ test "a tolerance that's a nanosecond too long is refused in any unit" with scen
 test "JSON has every set and every rejected file" with scenarios {
   with_drive(() => {
     write_file("cam/100.jpg", "")
-    expected = [
+    expect run_command("{usual} --json") == json_line([
       `{"unit":"ms","sensors":[`,
       `{"name":"cam","sound":2,"ignored":0,"rejected":[{"file":"100.jpg","flaw":"short"}]},`,
       `{"name":"lidar","sound":3,"ignored":0,"rejected":[]}],"stretches":[`,
@@ -423,8 +430,7 @@ test "JSON has every set and every rejected file" with scenarios {
       `{"start":"200","end":"210",`,
       `"ended_by":{"sensor":"cam","cause":"stopped","also_silent":["lidar"]},`,
       `"sets":[["200.jpg","210.bin"]]}]}`,
-    ]
-    expect run_command("{usual} --json") == CommandResult { stdout: "{expected.join("")}\n" }
+    ])
   })
 }
 
@@ -468,7 +474,7 @@ test "both reports say which sensor ended each stretch, and why" with scenarios 
 
       """
 
-    found = json.decode<json_report.Report>(run_command("{command} --json").stdout)
+    found = decoded(run_command("{command} --json"))
     expect found.unit == :us
     expect found.sensors.map(sensor => (sensor.sound, sensor.ignored))
       == [(13, 0), (10, 0), (13, 1)]
@@ -530,7 +536,7 @@ test "the command agrees with a plain model" (ticks: Ticks) with scenarios {
       .map(names => names.filter_map(name => name).map(name => List.filled(2, name)))
 
     outcome = run_command("{usual} --json")
-    found = json.decode<json_report.Report>(outcome.stdout)
+    found = decoded(outcome)
     expect found.stretches.map(stretch => stretch.sets) == expected
     expect outcome.exit_code == if expected.is_empty() { 1 } else { 0 }
   })
@@ -544,7 +550,7 @@ fn record_late_lidar() {
 
 // Returns the files of every set, as in "0.jpg 10.bin".
 fn sets_of(arguments: Str) -> List<Text> {
-  found = json.decode<json_report.Report>(run_command("{arguments} --json").stdout)
+  found = decoded(run_command("{arguments} --json"))
   found.stretches.flat_map(stretch => stretch.sets).map(set => set.join(" "))
 }
 
@@ -759,7 +765,8 @@ test "with an offset, JSON has each frame's corrected time" with scenarios {
   play(() => {
     write_files("cam", "1000.jpg 1100.jpg 1200.jpg 1300.jpg 1400.jpg")
     write_files("lidar", "1020.bin 1122.bin 1233.bin 1345.bin 1451.bin")
-    expected = [
+    marks = "--offset lidar=-50ms@1400 --offset lidar=-20ms@1100"
+    expect run_command("{usual} --tolerance 2ms --json {marks}") == json_line([
       `{"unit":"ms","sensors":[{"name":"cam","sound":5,"ignored":0,"rejected":[]},`,
       `{"name":"lidar","sound":5,"ignored":0,"rejected":[]}],`,
       `"stretches":[{"start":"1000","end":"1401",`,
@@ -767,10 +774,7 @@ test "with an offset, JSON has each frame's corrected time" with scenarios {
       `"sets":[["1000.jpg","1020.bin"],["1100.jpg","1122.bin"],["1200.jpg","1233.bin"],`,
       `["1300.jpg","1345.bin"],["1400.jpg","1451.bin"]],`,
       `"times":[["1000","1000"],["1100","1099"],["1200","1199"],["1300","1300"],["1400","1401"]]}]}`,
-    ]
-    marks = "--offset lidar=-50ms@1400 --offset lidar=-20ms@1100"
-    expect run_command("{usual} --tolerance 2ms --json {marks}")
-      == CommandResult { stdout: "{expected.join("")}\n" }
+    ])
   })
 }
 
@@ -778,7 +782,10 @@ test "an hour's drift is corrected to the nanosecond" with scenarios {
   play(() => {
     write_files("cam", "1798763381122222217.jpg 1798763381221222218.jpg")
     write_files("lidar", "1798763400123456789.bin 1798763400223456790.bin")
-    expected = [
+    command = "cam lidar --unit ns --tolerance 0s --max-gap 150ms --json"
+    first = "--offset lidar=-1000000007ns@1798761600000000000"
+    last = "--offset lidar=-37000000001ns@1798765200000000000"
+    expect run_command("{command} {first} {last}") == json_line([
       `{"unit":"ns","sensors":[{"name":"cam","sound":2,"ignored":0,"rejected":[]},`,
       `{"name":"lidar","sound":2,"ignored":0,"rejected":[]}],`,
       `"stretches":[{"start":"1798763381122222217","end":"1798763381221222218",`,
@@ -787,19 +794,14 @@ test "an hour's drift is corrected to the nanosecond" with scenarios {
       `["1798763381221222218.jpg","1798763400223456790.bin"]],`,
       `"times":[["1798763381122222217","1798763381122222217"],`,
       `["1798763381221222218","1798763381221222218"]]}]}`,
-    ]
-    command = "cam lidar --unit ns --tolerance 0s --max-gap 150ms --json"
-    first = "--offset lidar=-1000000007ns@1798761600000000000"
-    last = "--offset lidar=-37000000001ns@1798765200000000000"
-    expect run_command("{command} {first} {last}")
-      == CommandResult { stdout: "{expected.join("")}\n" }
+    ])
   })
 }
 
 test "even an offset of zero gives every stretch its times" with scenarios {
   with_drive(() => {
     write_file("cam/100.jpg", "")
-    found = json.decode<json_report.Report>(run_command("{usual} --json --offset cam=0").stdout)
+    found = decoded(run_command("{usual} --json --offset cam=0"))
     expect found.stretches.map(stretch => json.encode(stretch.times))
       == [`[["0","10"]]`, `[["200","210"]]`]
   })
@@ -896,7 +898,7 @@ test "a survey with offsets is that of the renamed files, or is refused" (
     plain = run_command("new/cam new/lidar {limits}")
     expect outcome.exit_code == plain.exit_code
 
-    var found = json.decode<json_report.Report>(outcome.stdout)
+    var found = decoded(outcome)
     for s, edit sensor in found.sensors {
       sensor.name = "new/{sensor.name}"
       for edit reject in sensor.rejected { reject.file = clocks[s].1.rename(reject.file) }
@@ -924,7 +926,7 @@ test "a survey with offsets is that of the renamed files, or is refused" (
       ending.also_silent = ending.also_silent.map(name => "new/{name}")
     }
 
-    expect found == json.decode<json_report.Report>(plain.stdout)
+    expect found == decoded(plain)
   })
 }
 
@@ -940,8 +942,6 @@ fn record_shared_trigger() {
   record_pictures(9)
   write_files("lidar", "1001.bin 1101.bin 1201.bin")
 }
-
-fn json_line(parts: [Str]) -> CommandResult { CommandResult { stdout: "{parts.join("")}\n" } }
 
 test "an anchor pairs each sweep with the picture that was taken with it" with scenarios {
   play(() => {
@@ -1120,7 +1120,7 @@ fn record_lost_pictures(first_sweep: Int, lost: [Int]) {
 
 // Returns the first sensor's files in each stretch, as in "0.jpg 100.jpg".
 fn pictures_by_stretch(arguments: Str) -> List<Text> {
-  found = json.decode<json_report.Report>(run_command("{arguments} --json").stdout)
+  found = decoded(run_command("{arguments} --json"))
   found.stretches.map(stretch => stretch.sets.map(set => set[0]).join(" "))
 }
 
@@ -1308,7 +1308,7 @@ test "both reports tell of just the sets that lack the nearest frames" (
 
     for anchor in 0..timelines.size {
       anchored = "{command} --anchor s{anchor}"
-      found = json.decode<json_report.Report>(run_command("{anchored} --json").stdout)
+      found = decoded(run_command("{anchored} --json"))
       var lacking = 0
       for stretch in found.stretches {
         var positions = List<Int>()
