@@ -28,6 +28,36 @@ fn write_files(folder: Str, names: Str) {
   for name in names.words() { write_file("{folder}/{name}", "{folder} {name}\n") }
 }
 
+// Makes a frame that can't be read. Writing a file below `path` turns it into a folder, and a
+// folder that's named like a frame counts as unreadable.
+fn write_unreadable(path: Str) { write_file("{path}/inner", "") }
+
+// Writes `count` pictures, at 30 a second from 1000 on, but for those at the times in `lost`.
+fn record_pictures(count: Int, lost: [Int] = []) {
+  for tick in 0..count {
+    time = 1000 + (tick * 100 + 1) / 3
+    if not lost.has(time) { write_files("cam", "{time}.jpg") }
+  }
+}
+
+// What a drawn file holds. Files that hold the same letter are identical. There are two cases for a
+// picture of its own, so that it's drawn twice as often.
+type Holding = own | also_own | a | b | empty | unreadable
+
+// Writes drawn files, each named by what `name_of` makes of its position and its label.
+fn write_drawn<Label>(folder: Str, files: [(Label, Holding)], name_of: fn(Int, Label) -> Text) {
+  write_file("{folder}/notes.txt", "")  // so that there is a folder, even with no frames
+  for at, (label, holding) in files {
+    path = "{folder}/{name_of(at, label)}"
+    match holding {
+      :own | :also_own => write_file(path, "picture {at}")
+      :a | :b => write_file(path, holding.name)
+      :empty => write_file(path, "")
+      :unreadable => write_unreadable(path)
+    }
+  }
+}
+
 // Returns the report's last line.
 fn total(arguments: Str) -> Text { run_command(arguments).stdout.lines().last() else "" }
 
@@ -153,7 +183,7 @@ test "a drive with no stretch exits with 1" with scenarios {
 
 test "an unreadable file is reported, and the survey goes on" with scenarios {
   with_drive(() => {
-    write_file("cam/300.jpg/inner", "")
+    write_unreadable("cam/300.jpg")
     outcome = run_command(usual)
     expect outcome.exit_code == 3 and outcome.stdout.contains("unreadable at 300.jpg")
     expect outcome.stderr
@@ -164,7 +194,7 @@ test "an unreadable file is reported, and the survey goes on" with scenarios {
 test "any sensor's unreadable files exit with 3, even if there is no stretch" with scenarios {
   with_drive(() => {
     (folder, extension) = each(("cam", "jpg"), ("lidar", "bin"))
-    for time in [300, 400] { write_file("{folder}/{time}.{extension}/inner", "") }
+    for time in [300, 400] { write_unreadable("{folder}/{time}.{extension}") }
     outcome = run_command("{usual} --tolerance {each("0s", "10ms")}")
     expect outcome.exit_code == 3
     first = "\"{folder}/300.{extension}\""
@@ -332,23 +362,13 @@ table Suffix | text: Str   | kind: Str? {
   no_time    | "x.txt"     | none
 }
 
-type Health = whole | empty | unreadable
 type Choosable = Suffix where it.kind is not none
-type DrawnFiles = List<(Suffix, Health)> where it.size <= 4
+type DrawnFiles = List<(Suffix, Holding)> where it.size <= 4
 data DrawnFolder { files: DrawnFiles, chosen: Choosable? }
 
 // Writes a file at each tick, and returns the folder's part of the command line.
 fn DrawnFolder.write(self, folder: Str) -> Text {
-  write_file("{folder}/notes.txt", "")
-  for tick, (suffix, health) in @files {
-    path = "{folder}/{tick * 100}{suffix.text}"
-    match health {
-      :whole => write_file(path, path)
-      :empty => write_file(path, "")
-      :unreadable => write_file("{path}/inner", "")
-    }
-  }
-
+  write_drawn(folder, @files, (tick, suffix) => "{tick * 100}{suffix.text}")
   if @chosen is some(suffix) { "{folder} --extension {folder}={suffix.text}" } else { folder }
 }
 
@@ -448,7 +468,7 @@ fn record_every_ending() {
   write_file("radar/304.bin", "")
   write_file("radar/calib.txt", "")
   write_file("cam/01000.jpg", "another picture")
-  write_file("lidar/1202.bin/inner", "")
+  write_unreadable("lidar/1202.bin")
 }
 
 test "both reports say which sensor ended each stretch, and why" with scenarios {
@@ -544,7 +564,7 @@ test "the command agrees with a plain model" (ticks: Ticks) with scenarios {
 
 // The camera takes 30 frames a second, and the lidar stamps its sweeps 25 ms late.
 fn record_late_lidar() {
-  write_files("cam", "1000.jpg 1033.jpg 1067.jpg 1100.jpg 1133.jpg 1167.jpg 1200.jpg 1233.jpg")
+  record_pictures(8)
   write_files("lidar", "1025.bin 1125.bin 1225.bin")
 }
 
@@ -650,7 +670,8 @@ test "the earliest files that clash are named, even if they'd be rejected" with 
     write_file("lidar/1204.bin", "")
     command = "{usual} --offset lidar=0ms@1104 --offset lidar=-100ms@1204"
     expect run_command(command) == clash_refusal("lidar", "1104.bin", "1204.bin")
-    write_files("lidar", "01104.bin 1150.bin/inner")
+    write_files("lidar", "01104.bin")
+    write_unreadable("lidar/1150.bin")
     expect run_command(command) == clash_refusal("lidar", "01104.bin", "1150.bin")
   })
 }
@@ -665,7 +686,7 @@ test "ignored names are never out of range" with scenarios {
 // Reading the camera's files would report one on standard error.
 test "the last sensor's offset is refused before any file is read" with scenarios {
   with_drive(() => {
-    write_file("cam/300.jpg/inner", "")
+    write_unreadable("cam/300.jpg")
     expect run_command("{usual} --offset lidar=-11ms") == range_refusal("lidar", "10.bin")
     expect run_command("{usual} --offset lidar=1s@10 --offset lidar=0s@11")
       == clash_refusal("lidar", "10.bin", "110.bin")
@@ -815,10 +836,9 @@ test "duplicates are listed by their real names, whatever their corrected time" 
   })
 }
 
-// A small sensor with a wrong clock. Files that hold the same letter are identical.
+// A small sensor with a wrong clock.
 type Reading = Int where 4 <= it <= 24
 type Amount = Int where -6 <= it <= 6
-type Holding = own | also_own | a | b | empty | unreadable
 type ClockFiles = List<(Reading, Holding)> where it.size <= 7
 type ClockMarks = List<(Reading, Amount)> where it.size <= 3
 data WrongClock { files: ClockFiles, marks: ClockMarks }
@@ -842,16 +862,7 @@ fn clock_name(position: Int, time: Int) -> Text { time.zero_pad(2 + position) }
 
 // Writes the files into `folder`, each named by what `renamed` makes of its time.
 fn WrongClock.write(self, folder: Str, renamed: fn(Int) -> Int) {
-  write_file("{folder}/notes.txt", "")
-  for at, (time, holding) in @files {
-    path = "{folder}/{clock_name(at, renamed(time))}"
-    match holding {
-      :own | :also_own => write_file(path, "picture {at}")
-      :a | :b => write_file(path, holding.name)
-      :empty => write_file(path, "")
-      :unreadable => write_file("{path}/inner", "")
-    }
-  }
+  write_drawn(folder, @files, (at, time) => clock_name(at, renamed(time)))
 }
 
 fn WrongClock.refusal(self, folder: Str) -> CommandResult? {
@@ -931,11 +942,6 @@ test "a survey with offsets is that of the renamed files, or is refused" (
 }
 
 const wide = "cam lidar --unit ms --tolerance 50ms --max-gap 250ms"
-
-// Writes `count` pictures, at 30 a second from 1000 on.
-fn record_pictures(count: Int) {
-  for tick in 0..count { write_files("cam", "{1000 + (tick * 100 + 1) / 3}.jpg") }
-}
 
 // The lidar sweeps on the same trigger as every third picture.
 fn record_shared_trigger() {
@@ -1085,7 +1091,7 @@ test "an anchor that isn't one of the folders is refused before any file is read
     expect run_command("{wide} --anchor radar") == refused
 
     // Reading the camera's files would report this one on standard error.
-    write_file("cam/300.jpg/inner", "")
+    write_unreadable("cam/300.jpg")
     expect run_command("{wide} --anchor lidar --anchor radar") == refused
     expect run_command("cam --unit ms --tolerance 0s --max-gap 1s --anchor radar") == refused
     expect run_command("{wide} --anchor=")
@@ -1110,12 +1116,8 @@ test "the help lists --anchor" with scenarios {
 
 // Five sweeps from `first_sweep` on, and a camera on the same trigger that lost some pictures.
 fn record_lost_pictures(first_sweep: Int, lost: [Int]) {
-  for tick in 0..5 {
-    write_files("lidar", "{first_sweep + 100 * tick}.bin")
-    for time in [1000, 1033, 1067].map(first => first + 100 * tick) {
-      if not lost.has(time) { write_files("cam", "{time}.jpg") }
-    }
-  }
+  record_pictures(15, lost)
+  for tick in 0..5 { write_files("lidar", "{first_sweep + 100 * tick}.bin") }
 }
 
 // Returns the first sensor's files in each stretch, as in "0.jpg 100.jpg".
