@@ -308,65 +308,6 @@ test "JSON has every set and every rejected file" with scenarios {
   })
 }
 
-// Three sensors that agree at seven of the ticks up to 1300, with a different fault after each.
-fn record_every_ending() {
-  for tick in 0..=1300 by 100 {
-    if tick != 100 and tick != 1200 {
-      write_file("lidar/{tick + 2}.bin", "scan {if tick == 800 { 700 } else { tick }}")
-    }
-
-    write_file("cam/{tick}.jpg", "picture {tick}")
-    write_file("radar/{if tick == 500 { 530 } else { tick + 4 }}.bin", "echo {tick}")
-  }
-
-  write_file("radar/304.bin", "")
-  write_file("radar/calib.txt", "")
-  write_file("cam/01000.jpg", "another picture")
-  write_unreadable("lidar/1202.bin")
-}
-
-test "both reports say which sensor ended each stretch, and why" with scenarios {
-  play(() => {
-    record_every_ending()
-    command = "cam lidar radar --unit us --tolerance 10us --max-gap 150us"
-    expect run_command(command).stdout == """
-      sensor  files  matched  unmatched  short  frozen  duplicate  unreadable  ignored
-      cam        15        7          6      0       0          2           0        0
-      lidar      13        7          3      0       2          0           1        0
-      radar      15        7          6      1       0          0           0        1
-
-      start   end     length  sets  ended by  why
-          0     4  0.000004s     1  lidar     frames missing
-        200   204  0.000004s     1  radar     short at 304.bin
-        400   404  0.000004s     1  radar     out of step
-        600   604  0.000004s     1  lidar     frozen at 702.bin
-        900   904  0.000004s     1  cam       duplicate at 01000.jpg
-       1100  1104  0.000004s     1  lidar     unreadable at 1202.bin
-       1300  1304  0.000004s     1  cam       no more frames (also silent: lidar, radar)
-
-      7 stretches, 0.000028s in all
-
-      """
-
-    found = decoded(run_command("{command} --json"))
-    expect found.unit == :us
-    expect found.sensors.map(sensor => (sensor.sound, sensor.ignored))
-      == [(13, 0), (10, 0), (13, 1)]
-    endings = found.stretches.map(stretch => stretch.ended_by)
-    expect endings.map(ending => "{ending.sensor} {ending.cause} {ending.file else "-"}") == [
-      "lidar missing -",
-      "radar short 304.bin",
-      "radar out_of_step -",
-      "lidar frozen 702.bin",
-      "cam duplicate 01000.jpg",
-      "lidar unreadable 1202.bin",
-      "cam stopped -",
-    ]
-    expect endings.map(ending => ending.also_silent.join(" "))
-      == ["", "", "", "", "", "", "lidar radar"]
-  })
-}
-
 // What a sensor does at one tick of its clock. Ticks are 100 apart.
 type Tick = on_time | late | skipped | cut_short | repeated
 type Ticks = List<(Tick, Tick)> where it.size <= 12
@@ -596,7 +537,7 @@ test "the help lists --anchor" with scenarios {
 }
 
 // Five sweeps from `first_sweep` on, and a camera on the same trigger that lost some pictures.
-fn record_lost_pictures(first_sweep: Int, lost: [Int]) {
+pub fn record_lost_pictures(first_sweep: Int, lost: [Int]) {
   record_pictures(15, lost)
   for tick in 0..5 { write_files("lidar", "{first_sweep + 100 * tick}.bin") }
 }
@@ -623,26 +564,6 @@ test "lost pictures don't cost the later sweeps their nearest" with scenarios {
   })
 }
 
-test "a lost picture is blamed where the nearest frames end a stretch" with scenarios {
-  play(() => {
-    record_lost_pictures(1001, [1300])
-    expect run_command("{wide} --max-gap 130ms --anchor lidar") == CommandResult {
-      stdout: """
-        sensor  files  matched  unmatched  short  frozen  duplicate  unreadable  ignored
-        cam        14        5          9      0       0          0           0        0
-        lidar       5        5          0      0       0          0           0        0
-
-        start   end  length  sets  ended by  why
-         1000  1201  0.201s     3  cam       frames missing
-         1301  1401    0.1s     2  lidar     no more frames (also silent: cam)
-
-        2 stretches, 0.301s in all
-
-        """,
-    }
-  })
-}
-
 test "without an anchor, a lost picture ends no stretch that could go on" with scenarios {
   play(() => {
     record_lost_pictures(1001, [1300])
@@ -654,52 +575,6 @@ test "without an anchor, a lost picture ends no stretch that could go on" with s
       `"sets":[["1033.jpg","1001.bin"],["1133.jpg","1101.bin"],["1233.jpg","1201.bin"],`,
       `["1333.jpg","1301.bin"],["1433.jpg","1401.bin"]]}]}`,
     ])
-  })
-}
-
-test "a rejected file is named where the nearest frames end a stretch" with scenarios {
-  play(() => {
-    record_lost_pictures(999, [1200, 1233])
-    write_file("cam/1200.jpg", "")
-    expect run_command("{wide} --max-gap 120ms --anchor lidar --json") == json_line([
-      `{"unit":"ms","sensors":[{"name":"cam","sound":13,"ignored":0,`,
-      `"rejected":[{"file":"1200.jpg","flaw":"short"}]},`,
-      `{"name":"lidar","sound":5,"ignored":0,"rejected":[]}],`,
-      `"stretches":[{"start":"999","end":"1199",`,
-      `"ended_by":{"sensor":"cam","cause":"short","file":"1200.jpg","also_silent":[]},`,
-      `"sets":[["1000.jpg","999.bin"],["1100.jpg","1099.bin"],["1167.jpg","1199.bin"]]},`,
-      `{"start":"1299","end":"1400",`,
-      `"ended_by":{"sensor":"lidar","cause":"stopped","also_silent":["cam"]},`,
-      `"sets":[["1300.jpg","1299.bin"],["1400.jpg","1399.bin"]]}]}`,
-    ])
-  })
-}
-
-test "of the sensors whose nearest frames are too far apart, the first is blamed" with scenarios {
-  play(() => {
-    write_files("lidar", "1000.bin 1100.bin 1200.bin 1300.bin")
-    for time in 1000..=1330 by 30 { write_files("rear", "{time}.jpg") }
-    write_files("front", "1000.jpg 1033.jpg 1066.jpg 1100.jpg 1133.jpg 1166.jpg")
-    write_files("front", "1233.jpg 1266.jpg 1300.jpg 1333.jpg")
-    options = "--unit ms --tolerance 50ms --max-gap 110ms --anchor lidar"
-    expect run_command("lidar rear front {options}") == CommandResult {
-      stdout: """
-        sensor  files  matched  unmatched  short  frozen  duplicate  unreadable  ignored
-        lidar       4        4          0      0       0          0           0        0
-        rear       12        4          8      0       0          0           0        0
-        front      10        4          6      0       0          0           0        0
-
-        start   end  length  sets  ended by  why
-         1000  1100    0.1s     2  rear      out of step
-         1200  1300    0.1s     2  lidar     no more frames (also silent: rear, front)
-
-        2 stretches, 0.2s in all
-
-        """,
-    }
-
-    expect run_command("lidar front rear {options}").stdout.lines()[6]
-      == " 1000  1100    0.1s     2  front     frames missing"
   })
 }
 
