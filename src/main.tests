@@ -1,8 +1,6 @@
 // What the tests in command/ share. They run the real main on a simulated machine, and have a file
 // for each subject. A helper that only one subject needs is in that subject's file.
 import json
-import sim
-import tasks
 import server/scenarios { CommandResult, run_command, write_file }
 import ./json_report { Report }
 

@@ -1,7 +1,7 @@
 // Which sensor the reports blame for each stretch's end, and for what.
 import server/scenarios { CommandResult, run_command, write_file }
 import ../main {
-  decoded, json_line, play, record_lost_pictures, wide, write_files, write_unreadable,
+  decoded, json_line, play, record_lost_pictures, usual, wide, write_files, write_unreadable,
 }
 
 // Three sensors that agree at seven of the ticks up to 1300, with a different fault after each.
@@ -60,6 +60,75 @@ test "both reports say which sensor ended each stretch, and why" with scenarios 
     ]
     expect endings.map(ending => ending.also_silent.join(" "))
       == ["", "", "", "", "", "", "lidar radar"]
+  })
+}
+
+test "the loss that cost a set is blamed, and not an earlier one that no set needed"
+    with scenarios {
+  play(() => {
+    write_files("radar", "1000.pcd 1050.pcd 1100.pcd 1200.pcd 1250.pcd 1300.pcd")
+    for time in 1000..=1300 by 25 {
+      if time != 1200 { write_files("cam", "{time}.jpg") }
+    }
+
+    write_files("lidar", "1000.bin 1100.bin 1200.bin 1300.bin")
+    expect run_command("radar {usual} --tolerance 5ms") == CommandResult {
+      stdout: """
+        sensor  files  matched  unmatched  short  frozen  duplicate  unreadable  ignored
+        radar       6        3          3      0       0          0           0        0
+        cam        12        3          9      0       0          0           0        0
+        lidar       4        3          1      0       0          0           0        0
+
+        start   end  length  sets  ended by  why
+         1000  1100    0.1s     2  cam       frames missing
+         1300  1300      0s     1  radar     no more frames (also silent: cam, lidar)
+
+        2 stretches, 0.1s in all
+
+        """,
+    }
+  })
+}
+
+test "a sensor that falls silent is blamed, though another lost a frame just before"
+    with scenarios {
+  play(() => {
+    for time in 1000..=1500 by 50 {
+      if time != 1200 { write_files("cam", "{time}.jpg") }
+    }
+
+    write_files("lidar", "1000.bin 1100.bin 1200.bin 1500.bin")
+    expect run_command("{usual} --tolerance 5ms") == CommandResult {
+      stdout: """
+        sensor  files  matched  unmatched  short  frozen  duplicate  unreadable  ignored
+        cam        10        3          7      0       0          0           0        0
+        lidar       4        3          1      0       0          0           0        0
+
+        start   end  length  sets  ended by  why
+         1000  1100    0.1s     2  lidar     frames missing
+         1500  1500      0s     1  cam       no more frames (also silent: lidar)
+
+        2 stretches, 0.1s in all
+
+        """,
+    }
+  })
+}
+
+test "a sensor whose clock jumps is blamed as out of step" with scenarios {
+  play(() => {
+    write_files("cam", "1000.jpg 1100.jpg 1200.jpg 1300.jpg 1400.jpg")
+    write_files("lidar", "1002.bin 1102.bin 1202.bin 1302.bin 1402.bin")
+    write_files("radar", "1004.pcd 1104.pcd 1234.pcd 1334.pcd 1434.pcd")
+    command = "cam lidar radar --unit us --tolerance 10us --max-gap 150us --json"
+    expect run_command(command) == json_line([
+      `{"unit":"us","sensors":[{"name":"cam","sound":5,"ignored":0,"rejected":[]},`,
+      `{"name":"lidar","sound":5,"ignored":0,"rejected":[]},`,
+      `{"name":"radar","sound":5,"ignored":0,"rejected":[]}],`,
+      `"stretches":[{"start":"1000","end":"1104",`,
+      `"ended_by":{"sensor":"radar","cause":"out_of_step","also_silent":[]},`,
+      `"sets":[["1000.jpg","1002.bin","1004.pcd"],["1100.jpg","1102.bin","1104.pcd"]]}]}`,
+    ])
   })
 }
 

@@ -2,7 +2,7 @@
 import sim
 import tasks
 import server/scenarios { CommandResult, run_command, write_file }
-import ../main { camera_rejects, play, total, usual, with_drive, write_unreadable }
+import ../main { camera_rejects, play, total, usual, with_drive, write_files, write_unreadable }
 
 test "by default, one byte is enough for a frame" with scenarios {
   with_drive(() => {
@@ -18,6 +18,33 @@ test "what counts as short or frozen can be set" with scenarios {
     write_file("cam/100.jpg", "picture 0")
     expect total(usual) == "1 stretch, 0.01s in all"
     expect total("{usual} --frozen-run 3") == "1 stretch, 0.21s in all"
+  })
+}
+
+test "each sensor's files are short or frozen by its own standards" with scenarios {
+  play(() => {
+    write_files("cam", "1000.jpg 1300.jpg 1400.jpg 1500.jpg 1600.jpg")
+    write_file("cam/1100.jpg", "sixsix")
+    write_file("cam/1200.jpg", "five5")
+    for tick, sweep in ["aa", "aa", "bb", "cc", "dd", "dd", "dd"] {
+      write_file("lidar/{1004 + 100 * tick}.bin", sweep)
+    }
+
+    standards = "--min-bytes lidar=2 --min-bytes 6 --frozen-run lidar=3"
+    expect run_command("{usual} {standards}") == CommandResult {
+      stdout: """
+        sensor  files  matched  unmatched  short  frozen  duplicate  unreadable  ignored
+        cam         7        3          3      1       0          0           0        0
+        lidar       7        3          1      0       3          0           0        0
+
+        start   end  length  sets  ended by  why
+         1000  1104  0.104s     2  cam       short at 1200.jpg
+         1300  1304  0.004s     1  lidar     frozen at 1404.bin
+
+        2 stretches, 0.108s in all
+
+        """,
+    }
   })
 }
 
@@ -61,6 +88,30 @@ test "an unreadable file is reported, and the survey goes on" with scenarios {
     expect outcome.exit_code == 3 and outcome.stdout.contains("unreadable at 300.jpg")
     expect outcome.stderr
       == "stretches: couldn't read 1 file, starting with \"cam/300.jpg\": it's a folder\n"
+  })
+}
+
+test "an unreadable file is counted, and can divide a stretch" with scenarios {
+  play(() => {
+    write_files("cam", "1000.jpg 1100.jpg 1300.jpg")
+    write_unreadable("cam/1200.jpg")
+    write_files("lidar", "1004.bin 1104.bin 1204.bin 1304.bin")
+    expect run_command(usual) == CommandResult {
+      exit_code: 3,
+      stdout: """
+        sensor  files  matched  unmatched  short  frozen  duplicate  unreadable  ignored
+        cam         4        3          0      0       0          0           1        0
+        lidar       4        3          1      0       0          0           0        0
+
+        start   end  length  sets  ended by  why
+         1000  1104  0.104s     2  cam       unreadable at 1200.jpg
+         1300  1304  0.004s     1  cam       no more frames (also silent: lidar)
+
+        2 stretches, 0.108s in all
+
+        """,
+      stderr: "stretches: couldn't read 1 file, starting with \"cam/1200.jpg\": it's a folder\n",
+    }
   })
 }
 

@@ -1,6 +1,6 @@
 // The stretches that the two reports list, with no offset or anchor.
 import server/scenarios { CommandResult, run_command, write_file }
-import ../main { decoded, json_line, play, usual, with_drive }
+import ../main { decoded, json_line, play, usual, with_drive, write_files }
 
 test "the report has a table of sensors, a table of stretches and a total" with scenarios {
   with_drive(() => {
@@ -27,6 +27,48 @@ test "a drive with no stretch exits with 1" with scenarios {
   with_drive(() => {
     outcome = run_command("{usual} --tolerance 9.999999ms")
     expect outcome.exit_code == 1 and outcome.stdout.ends_with("\nno usable stretches\n")
+  })
+}
+
+test "a drive with no stretch still has its table of sensors" with scenarios {
+  play(() => {
+    write_files("cam", "1000.jpg 1100.jpg")
+    write_files("lidar", "1011.bin 1111.bin")
+    expect run_command(usual) == CommandResult {
+      exit_code: 1,
+      stdout: """
+        sensor  files  matched  unmatched  short  frozen  duplicate  unreadable  ignored
+        cam         2        0          2      0       0          0           0        0
+        lidar       2        0          2      0       0          0           0        0
+
+        no usable stretches
+
+        """,
+    }
+  })
+}
+
+test "two stretches can overlap, and the total counts that time once" with scenarios {
+  play(() => {
+    write_files("cam", "1000.jpg 1200.jpg")
+    write_files("lidar", "1150.bin 1250.bin")
+    write_files("radar", "1000.pcd 1100.pcd")
+    command = "cam lidar radar --unit s --tolerance 150s --max-gap 2m30s"
+    expect run_command(command) == CommandResult {
+      stdout: """
+        sensor  files  matched  unmatched  short  frozen  duplicate  unreadable  ignored
+        cam         2        2          0      0       0          0           0        0
+        lidar       2        2          0      0       0          0           0        0
+        radar       2        2          0      0       0          0           0        0
+
+        start   end  length  sets  ended by  why
+         1000  1150    150s     1  cam       frames missing
+         1100  1250    150s     1  radar     no more frames (also silent: cam, lidar)
+
+        2 stretches, 250s in all
+
+        """,
+    }
   })
 }
 
