@@ -51,12 +51,12 @@ test "no frame gives way to keep a stretch going" {
   expect anchored([[1000, 1100], [990, 1080, 1105]], 50, 110) == [[1000, 990], [1100, 1105]]
 }
 
-// The frames at 1080 and 1035 could follow one at 995, but are a worse match than the plain one.
-test "a move may free a frame for a set that's then passed over" {
+// The first set gives up 1035 for 995. Unlike 1120, that would be within the allowed gap of 995.
+test "a set keeps its nearest frame, and doesn't take one that the set before gave up" {
   expect anchored([[1000, 1080], [995, 1035, 1120]], 50, 82) == [[1000, 995], [1080, 1120]]
 }
 
-test "the nearest frames may end a stretch that no set could follow" {
+test "two sets take their nearest frames, though those are more than the allowed gap apart" {
   expect anchored([[1000, 1100], [995, 1030, 1130]], 50, 110) == [[1000, 995], [1100, 1130]]
 }
 
