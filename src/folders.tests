@@ -8,6 +8,16 @@ fn listed() -> Listing {
   list(folder, names.choose_frames(folder.list_names(), none))
 }
 
+// The file at each time was made from the recipe at that position, and different recipes make
+// different bytes.
+fn expect_true_fingerprints<Recipe: Equal>(captures: [Capture], recipes: [Recipe]) {
+  for a in captures {
+    for b in captures {
+      expect (a.contents == b.contents) == (recipes[a.time] == recipes[b.time])
+    }
+  }
+}
+
 test "names without a time are counted and left alone" {
   for name in ["9.jpg", "10.jpg", "calib.txt", "11.jpg.part"] { Fs.files["cam/{name}"] = [1] }
   listing = listed()
@@ -81,11 +91,7 @@ test "files have the same fingerprint just if they have the same bytes" (picture
 
   captures = listed().captures
   expect captures.size == pictures.size and captures.all(capture => capture.contents is not none)
-  for a in captures {
-    for b in captures {
-      expect (a.contents == b.contents) == (pictures[a.time] == pictures[b.time])
-    }
-  }
+  expect_true_fingerprints(captures, pictures)
 }
 
 test "frames that differ in the middle take one read each, even with the same header" {
@@ -123,11 +129,7 @@ test "a file isn't read far past where it differs from every other" (sweeps: Swe
 
   captures = listed().captures
   expect places.size <= bytes_read() <= allowed
-  for a in captures {
-    for b in captures {
-      expect (a.contents == b.contents) == (places[a.time] == places[b.time])
-    }
-  }
+  expect_true_fingerprints(captures, places)
 }
 
 test "files that are read at the same time are told apart, whichever gets ahead" {
@@ -142,10 +144,6 @@ test "files that are read at the same time are told apart, whichever gets ahead"
     listing = listed() catch _ { return }
     readable = listing.captures.filter(capture => capture.contents is not none)
     expect readable.size + listing.errors.size == places.size
-    for a in readable {
-      for b in readable {
-        expect (a.contents == b.contents) == (places[a.time] == places[b.time])
-      }
-    }
+    expect_true_fingerprints(readable, places)
   })
 }
