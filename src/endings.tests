@@ -111,11 +111,10 @@ test "a sensor with no frame in time is always named" (
 
 // What goes wrong with one sensor at 500.
 type Fault = outage | short_files | stop | jump_ahead | jump_back
-type Rate = Int where 0 <= it <= 2
-type Rates = List<Rate> where it.size <= 3
 
-// Every one of these has a frame at each 100.
-const periods = [25, 50, 100]
+// Every one of these has a frame at each 100, and is too long for a jump to look like a lost frame.
+type FaultPeriod = Int where it is 25 | 50 | 100
+type FaultPeriods = List<FaultPeriod> where it.size <= 3
 
 // An outage or a run of short files lasts until `to`.
 fn faulty(period: Int, fault: Fault, to: Int) -> Track {
@@ -133,16 +132,16 @@ fn faulty(period: Int, fault: Fault, to: Int) -> Track {
 type FaultEnd = Int where 500 <= it <= 800
 
 test "if one sensor fails, it's blamed for what it did, and no healthy one is named" (
-  healthy: Rates,
-  rate: Rate,
+  healthy: FaultPeriods,
+  period: FaultPeriod,
   place: Size,
   to: FaultEnd,
 ) {
   // A sensor at the slowest rate means that every fault costs a set.
-  var tracks = [steady(100)] + healthy.map(each => steady(periods[each]))
+  var tracks = [steady(100)] + healthy.map(each => steady(each))
   culprit = place % (tracks.size + 1)
   fault = each(Fault.all)
-  tracks.insert(culprit, faulty(periods[rate], fault, to))
+  tracks.insert(culprit, faulty(period, fault, to))
 
   cause: Cause = match fault {
     :outage => :missing
@@ -155,21 +154,15 @@ test "if one sensor fails, it's blamed for what it did, and no healthy one is na
 }
 
 // A steady sensor, and what became of each of its first frames after 400.
-table Pace | period: Int {
-  fastest  | 20
-  fast     | 25
-  slow     | 50
-  slowest  | 100
-}
-
+type FlakyPeriod = Int where it is 20 | 25 | 50 | 100
 type Fate = kept | dropped | cut_short
-data Flaky { pace: Pace, fates: [Fate; 6] }
+data Flaky { period: FlakyPeriod, fates: [Fate; 6] }
 type FlakyDrive = List<Flaky> where 2 <= it.size <= 4
 
 fn Flaky.track(self) -> Track {
   var times = List<Time>(), rejects = List<Reject>()
-  for time in steady(@pace.period).times {
-    match @fates.get((time - 400) / @pace.period - 1) else :kept {
+  for time in steady(@period).times {
+    match @fates.get((time - 400) / @period - 1) else :kept {
       :kept => times.push(time)
       :dropped => {}
       :cut_short => rejects.push(short_file(time))
@@ -183,7 +176,7 @@ fn Flaky.track(self) -> Track {
 fn would_go_on(drive: [Flaky], mended: [Int], last: FrameSet, limits: Limits) -> Bool {
   in_time = List.filled_by(drive.size, s => {
     real = drive[s].track().times
-    times = if mended.has(s) { steady(drive[s].pace.period).times } else { real }
+    times = if mended.has(s) { steady(drive[s].period).times } else { real }
     times.filter(time => 0 < time - real[last[s]] <= limits.max_gap)
   })
 
@@ -221,16 +214,16 @@ test "mending the blamed sensor helps, by itself or with others" (drive: FlakyDr
 type Mishap = skipped | rejected | stray_reject | late | shifted
 type Tick = Int where 0 <= it <= 9
 type Mishaps = List<(Tick, Mishap)> where it.size <= 4
-data Rhythm { is_fast: Bool, mishaps: Mishaps }
+type RhythmPeriod = Int where it is 6 | 12
+data Rhythm { period: RhythmPeriod, mishaps: Mishaps }
 type Rhythms = List<Rhythm> where 1 <= it.size <= 4
 
 fn track_of(rhythm: Rhythm) -> Track {
-  period = if rhythm.is_fast { 6 } else { 12 }
   var times = List<Time>(), rejects = List<Reject>(), shift = 0
-  for tick in 0..=120 / period {
+  for tick in 0..=120 / rhythm.period {
     has = rhythm.mishaps.filter(mishap => mishap.0 == tick).map(mishap => mishap.1)
     if has.has(:shifted) { shift += 3 }
-    time = Time(tick * period + shift + if has.has(:late) { 4 } else { 0 })
+    time = Time(tick * rhythm.period + shift + if has.has(:late) { 4 } else { 0 })
     if has.has(:rejected) {
       rejects.push(short_file(time))
     } else if not has.has(:skipped) {
