@@ -70,7 +70,7 @@ fn open_folders(named: [cli.File]) -> List<io.Folder> {
   for at, folder in named {
     for earlier in named[..at] {
       if io.is_same_file(earlier.path(), folder.path()) {
-        fail cli.invalid("stretches", "{earlier} and {folder} are the same folder")
+        fail options.refusal("{earlier} and {folder} are the same folder")
       }
     }
   }
@@ -82,7 +82,7 @@ fn frame_names(folder: io.Folder, sensor: SensorOptions) -> FrameNames {
   names.choose_frames(folder.list_names(), sensor.extension) catch MixedExtensions(mixed) {
     kinds = mixed.extensions.map(each => if each.is_empty() { "no extension" } else { each })
     problem = "{sensor.name} has frames with different extensions ({kinds.join(", ")})"
-    fail cli.invalid("stretches", "{system.unquoted_line(problem)}, so choose one with --extension")
+    fail options.refusal("{system.unquoted_line(problem)}, so choose one with --extension")
   }
 }
 
@@ -97,10 +97,7 @@ fn correct_times(edit chosen: FrameNames, sensor: SensorOptions) -> Correction? 
         "put {name_at(chosen, later)} at or before {name_at(chosen, earlier)}"
     }
 
-    fail cli.invalid(
-      "stretches",
-      system.unquoted_line("--offset for {sensor.name} would {problem}"),
-    )
+    fail options.refusal(system.unquoted_line("--offset for {sensor.name} would {problem}"))
   }
 
   correction

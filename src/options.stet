@@ -34,6 +34,9 @@ pub Options is cli.Cli {
   anchor as "--anchor FOLDER"
 }
 
+// The failure for a command line that can't be surveyed as it stands.
+pub fn refusal(reason: LogLine) -> cli.Error { cli.invalid("stretches", reason) }
+
 pub fn Options.limits(self) -> Limits {
   // A span is within a limit just if it's within the time that the user gave.
   claim every span: Span {
@@ -110,8 +113,7 @@ fn per_sensor<T: Copy + Owned>(
   var general: T? = none, specific = List<T?>.filled(names.size, none)
   for given in values {
     (before, after) = given.cut_last('=')
-    value =
-      parse(after else before) else fail cli.invalid("stretches", "{option} has to be {expected}")
+    value = parse(after else before) else fail refusal("{option} has to be {expected}")
     if after is none {
       general = value
     } else {
@@ -123,8 +125,7 @@ fn per_sensor<T: Copy + Owned>(
 }
 
 fn find_sensor(option: Literal, folder: Str, names: [Text]) -> Int {
-  names.find(sensor_name(folder))
-    else fail cli.invalid("stretches", "{option}: {folder} isn't one of the folders")
+  names.find(sensor_name(folder)) else fail refusal("{option}: {folder} isn't one of the folders")
 }
 
 // One use of --offset. It's a mark if it has a time, and otherwise a plain offset.
@@ -137,7 +138,7 @@ fn offsets_of(values: [Text], names: [Text], unit: Unit) -> List<Offset?> {
     own = given.filter(each => each.sensor == sensor)
     if own.is_empty() { return none }
     if own.any(each => each.time is none) and own.any(each => each.time is not none) {
-      fail cli.invalid("stretches", "--offset: {names[sensor]} has both a plain offset and a mark")
+      fail refusal("--offset: {names[sensor]} has both a plain offset and a mark")
     }
 
     // A plain offset is a lone mark, whose time makes no difference.
@@ -152,8 +153,7 @@ fn parse_offset(value: Str, names: [Text], unit: Unit) -> GivenOffset {
   amount = unit.amount(length) catch e {
     fail match e {
       :malformed => malformed_offset(value)
-      :not_whole =>
-        cli.invalid("stretches", "--offset: {length} isn't a whole number of {unit.name}")
+      :not_whole => refusal("--offset: {length} isn't a whole number of {unit.name}")
     }
   }
 
@@ -167,5 +167,5 @@ fn parse_offset(value: Str, names: [Text], unit: Unit) -> GivenOffset {
 }
 
 fn malformed_offset(value: Str) -> cli.Error {
-  cli.invalid("stretches", "--offset: {value} isn't like lidar=-25ms or lidar=-25ms@1000")
+  refusal("--offset: {value} isn't like lidar=-25ms or lidar=-25ms@1000")
 }
