@@ -47,16 +47,17 @@ locked port Seen = Tally { add, needs_more }
 // A file that can't be read is only noted.
 pub fn list(folder: io.Folder, chosen: FrameNames) -> Listing {
   claim if succeeds {
-    result.captures.size == chosen.timed.size
-      and every at, capture in result.captures { (capture.name, capture.time) == chosen.timed[at] }
+    result.captures.size == chosen.timed.size and every at, capture in result.captures {
+      capture.name == chosen.timed[at].name and capture.time == chosen.timed[at].time
+    }
   }
 
   outcomes = tell_apart(folder, chosen)
   var listing = Listing { captures: [], ignored: chosen.ignored, errors: [] }
-  for at, (name, time) in chosen.timed {
+  for at, frame in chosen.timed {
     outcome = outcomes[at]
     contents = if outcome is :read(reading) { reading.fingerprint() } else { none }
-    listing.captures.push(Capture { name, time, contents })
+    listing.captures.push(Capture { name: frame.name, time: frame.time, contents })
     if outcome is :failed(error) { listing.errors.push(error) }
   }
 
@@ -66,7 +67,7 @@ pub fn list(folder: io.Folder, chosen: FrameNames) -> Listing {
 // A drive can fill terabytes, so each file is first known by its size and a sample. Files that have
 // both in common with another are read further, each only until no other is like it.
 fn tell_apart(folder: io.Folder, chosen: FrameNames) -> List<Outcome> {
-  var outcomes = cores.map(chosen.timed, ((name, _)) => start_reading(folder, name))
+  var outcomes = cores.map(chosen.timed, frame => start_reading(folder, frame.name))
   with Seen = Tally {} {
     for outcome in outcomes {
       if outcome is :read(reading) { Seen.add(reading) }
@@ -81,7 +82,7 @@ fn tell_apart(folder: io.Folder, chosen: FrameNames) -> List<Outcome> {
 
       if alike.is_empty() { break }
       further =
-        cores.map(alike, ((at, reading)) => read_further(folder, chosen.timed[at].0, reading))
+        cores.map(alike, ((at, reading)) => read_further(folder, chosen.timed[at].name, reading))
       for i, (at, _) in alike { outcomes[at] = further[i] }
     }
   }

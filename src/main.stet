@@ -104,7 +104,8 @@ fn correct_times(edit chosen: FrameNames, sensor: SensorOptions) -> Correction? 
 }
 
 fn name_at(chosen: FrameNames, time: Time) -> Text {
-  chosen.timed.first_where(frame => frame.1 == time)?.0 else panic("a fault is at a frame's time")
+  chosen.timed.first_where(frame => frame.time == time)?.name
+    else panic("a fault is at a frame's time")
 }
 
 fn main() -> u8 {

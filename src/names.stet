@@ -1,15 +1,23 @@
 // Reads from files' names which of them are frames, and when each was captured.
 import ./matching { Time }
 
+pub data FrameName { name: Text, time: Time }
+
+// Returns all that follows the first dot, or none if there is no dot.
+fn FrameName.extension(self) -> Str? {
+  (_, ending) = @name.cut('.')
+  ending
+}
+
 // The names in one folder that have a time, and how many others there are.
-pub type FrameNames { pub readonly timed: List<(Text, Time)>, pub readonly ignored: Size }
-  claim have_one_extension(@timed.map(frame => frame.0))
+pub type FrameNames { pub readonly timed: List<FrameName>, pub readonly ignored: Size }
+  claim have_one_extension(@timed.map(frame => frame.name))
 
 // Returns the same names, each with the time at its position in `times`.
 pub fn FrameNames.with_times(self, times: [Time]) -> FrameNames {
   proved require times.size == @timed.size
 
-  timed = List.filled_by(times.size, at => (@timed[at].0, times[at]))
+  timed = List.filled_by(times.size, at => FrameName { name: @timed[at].name, time: times[at] })
   FrameNames { timed, ignored: @ignored }
 }
 
@@ -21,9 +29,9 @@ pub data MixedExtensions { extensions: List<Text> }
 pub fn choose_frames(all_names: [Text], extension: Str?) -> FrameNames {
   claim fails == not have_one_extension(all_names.filter(name => is_frame_name(name, extension)))
 
-  timed = all_names.filter_map(name => (name, try capture_time(name, extension)))
-  if timed.any(frame => frame.0.cut('.').1 != timed[0].0.cut('.').1) {
-    extensions = Set.of(timed.map(frame => frame.0.cut('.').1 else ""))
+  timed = all_names.filter_map(name => FrameName { name, time: try capture_time(name, extension) })
+  if timed.any(frame => frame.extension() != timed[0].extension()) {
+    extensions = Set.of(timed.map(frame => frame.extension() else ""))
     fail MixedExtensions { extensions: extensions.keys().sorted().map(each => copy each) }
   }
 

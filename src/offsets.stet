@@ -73,7 +73,7 @@ pub data Correction { first: Int, last: Int }
 
 // Returns none if there are no frames. Their times have to be the uncorrected ones.
 pub fn Offset.correction(self, frames: FrameNames) -> Correction? {
-  times = frames.timed.map(frame => frame.1)
+  times = frames.timed.map(frame => frame.time)
   Correction { first: @at(try times.min()), last: @at(try times.max()) }
 }
 
@@ -85,7 +85,7 @@ pub type Fault =
 // Returns the same files, in the same order, with their corrected times. It fails with the earliest
 // frame that's out of range, or else with the earliest clash.
 pub fn Offset.correct(self, frames: FrameNames) -> FrameNames {
-  spec times = frames.timed.map(frame => frame.1)
+  spec times = frames.timed.map(frame => frame.time)
   claim never panics
   claim terminates
   claim succeeds == @suits(times)
@@ -93,8 +93,8 @@ pub fn Offset.correct(self, frames: FrameNames) -> FrameNames {
   claim if succeeds {
     result.ignored == frames.ignored
       and result.timed.size == frames.timed.size
-      and every i, (name, time) in frames.timed {
-        result.timed[i].0 == name and result.timed[i].1 == time + @at(time)
+      and every i, frame in frames.timed {
+        result.timed[i].name == frame.name and result.timed[i].time == frame.time + @at(frame.time)
       }
   }
 
@@ -102,18 +102,18 @@ pub fn Offset.correct(self, frames: FrameNames) -> FrameNames {
   claim if succeeds {
     every i in 0..times.size {
       every j in 0..times.size {
-        (result.timed[i].1 < result.timed[j].1) == (times[i] < times[j])
+        (result.timed[i].time < result.timed[j].time) == (times[i] < times[j])
       }
     }
   }
 
-  in_order = frames.timed.map(frame => frame.1).sorted()
+  in_order = frames.timed.map(frame => frame.time).sorted()
   if @first_fault(in_order) is some(fault) {
     proof order_is_ignored(self, fault, in_order, times)
     fail fault
   }
 
-  frames.with_times(frames.timed.map(((_, time)) => Time(time + @at(time))))
+  frames.with_times(frames.timed.map(frame => Time(frame.time + @at(frame.time))))
 }
 
 fn Offset.first_fault(self, times: [Time]) -> Fault? {

@@ -33,7 +33,7 @@ test "the steepest and longest lines are exact" {
 // Returns the corrected times of the files that are frames.
 fn corrected(files: Str, marks: [(Time, Int)]) -> List<Time> {
   frames = names.choose_frames(files.words().map(name => copy name), none)
-  offset_of(marks).correct(frames).timed.map(frame => frame.1)
+  offset_of(marks).correct(frames).timed.map(frame => frame.time)
 }
 
 test "files keep their order in the listing, and those that share a time still do" {
