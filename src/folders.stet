@@ -4,7 +4,7 @@ import io
 import sha256 { Sha256 }
 import system { FileTime }
 import ./frames { Capture, Fingerprint }
-import ./names { FrameNames }
+import ./names { FrameName }
 
 // Enough to tell almost any two live frames apart, in one read.
 const sample_bytes = 4096
@@ -14,11 +14,8 @@ const sample_bytes = 4096
 const first_part_bytes = 8192
 const growth = 4
 
-pub data Listing {
-  captures: List<Capture>,
-  ignored: Size,           // how many names have no time
-  errors: List<io.Error>,  // one for each capture that couldn't be read
-}
+// `errors` has one for each capture that couldn't be read.
+pub data FilesRead { captures: List<Capture>, errors: List<io.Error> }
 
 // It leaves out the inode, which on some disks can differ each time that a file is opened.
 data Sample { size: Int, modified: FileTime, digest: [u8; 32] }
@@ -27,50 +24,69 @@ data Sample { size: Int, modified: FileTime, digest: [u8; 32] }
 data Reading { sample: Sample, read_to: Int, digest: [u8; 32] }
 type Outcome = read(Reading) | failed(io.Error)
 
-fn Reading.fingerprint(self) -> Fingerprint { Fingerprint { size: @sample.size, digest: @digest } }
+fn Reading.is_finished(self) -> Bool { @read_to == @sample.size }
 
-// How many files have had each fingerprint, while they still had more to read. The cores share it,
-// so that most files of a frozen run are read to their end without being opened again.
-type Tally { counts: Map<Fingerprint, Int> = Map() }
+// Two readings have the same likeness if they've got equally far, and found no difference yet.
+data Likeness { size: Int, digest: [u8; 32] }
 
-fn Tally.add(edit self, reading: Reading) {
-  if reading.read_to < reading.sample.size { @counts.increment(reading.fingerprint()) }
+fn Reading.likeness(self) -> Likeness { Likeness { size: @sample.size, digest: @digest } }
+
+// How many files have had each likeness, while they still had more to read. The cores share it, so
+// that most files of a frozen run are read to their end without being opened again.
+type Tally { counts: Map<Likeness, Int> = Map() }
+
+// A finished file's count is never looked up, so it's left out to save time and memory.
+fn Tally.add_if_unfinished(edit self, reading: Reading) {
+  if not reading.is_finished() { @counts.increment(reading.likeness()) }
 }
 
 // The file has more to read, and another is the same so far.
 fn Tally.needs_more(self, reading: Reading) -> Bool {
-  @counts.get(reading.fingerprint()) is some(count) and count > 1
+  not reading.is_finished() and @counts.get(reading.likeness()) is some(count) and count > 1
 }
 
-locked port Seen = Tally { add, needs_more }
+locked port Seen = Tally { add_if_unfinished, needs_more }
 
-// A file that can't be read is only noted.
-pub fn list(folder: io.Folder, chosen: FrameNames) -> Listing {
+// Finds the fingerprint of each of the chosen files. One that can't be read is only noted.
+pub fn read_files(folder: io.Folder, chosen: [FrameName]) -> FilesRead {
   claim if succeeds {
-    result.captures.size == chosen.timed.size and every at, capture in result.captures {
-      capture.name == chosen.timed[at].name and capture.time == chosen.timed[at].time
+    result.captures.size == chosen.size and every at, capture in result.captures {
+      capture.name == chosen[at].name and capture.time == chosen[at].time
     }
   }
 
   outcomes = tell_apart(folder, chosen)
-  var listing = Listing { captures: [], ignored: chosen.ignored, errors: [] }
-  for at, frame in chosen.timed {
+  var files = FilesRead { captures: [], errors: [] }
+  for at, frame in chosen {
     outcome = outcomes[at]
-    contents = if outcome is :read(reading) { reading.fingerprint() } else { none }
-    listing.captures.push(Capture { name: frame.name, time: frame.time, contents })
-    if outcome is :failed(error) { listing.errors.push(error) }
+
+    // A file may be only partly read. `tell_apart` says why its digest is a fingerprint by now.
+    contents = if outcome is :read(reading) {
+      Fingerprint { size: reading.sample.size, digest: reading.digest }
+    } else {
+      none
+    }
+
+    files.captures.push(Capture { name: frame.name, time: frame.time, contents })
+    if outcome is :failed(error) { files.errors.push(error) }
   }
 
-  listing
+  files
 }
 
 // A drive can fill terabytes, so each file is first known by its size and a sample. Files that have
 // both in common with another are read further, each only until no other is like it.
-fn tell_apart(folder: io.Folder, chosen: FrameNames) -> List<Outcome> {
-  var outcomes = cores.map(chosen.timed, frame => start_reading(folder, frame.name))
+//
+// When it returns, two readings have the same size and digest just if their files are identical:
+// - Identical files go through the same likenesses. No count ever falls, so neither can be left at
+//   one that the other has reached, and both are read to the end.
+// - Files that are left with the same likeness are finished, or they would still need more. So
+//   their digests cover every byte.
+fn tell_apart(folder: io.Folder, chosen: [FrameName]) -> List<Outcome> {
+  var outcomes = cores.map(chosen, frame => start_reading(folder, frame.name))
   with Seen = Tally {} {
     for outcome in outcomes {
-      if outcome is :read(reading) { Seen.add(reading) }
+      if outcome is :read(reading) { Seen.add_if_unfinished(reading) }
     }
 
     // A file that gets ahead of its copies stops too soon, so every round looks at them all again.
@@ -81,8 +97,7 @@ fn tell_apart(folder: io.Folder, chosen: FrameNames) -> List<Outcome> {
       }
 
       if alike.is_empty() { break }
-      further =
-        cores.map(alike, ((at, reading)) => read_further(folder, chosen.timed[at].name, reading))
+      further = cores.map(alike, ((at, reading)) => read_further(folder, chosen[at].name, reading))
       for i, (at, _) in alike { outcomes[at] = further[i] }
     }
   }
@@ -112,7 +127,7 @@ fn read_further(folder: io.Folder, name: Str, take reading: Reading) -> Outcome 
     file = folder.open(name)
     while Seen.needs_more(reading) {
       reading.add_part(file)
-      Seen.add(reading)
+      Seen.add_if_unfinished(reading)
     }
 
     // This comes last, to notice a change while the file was open as well as one before.

@@ -3,9 +3,10 @@ import system { FakeDisk }
 
 with Fs, Disk, FileInfo, FileControl = FakeDisk.new()
 
-fn listed() -> Listing {
-  folder = io.Folder.open_to_read("cam")
-  list(folder, names.choose_frames(folder.list_names(), none))
+fn chosen_names() -> names.FrameNames { names.choose_frames(io.list_names("cam"), none) }
+
+fn read_camera() -> FilesRead {
+  read_files(io.Folder.open_to_read("cam"), chosen_names().timed)
 }
 
 // The file at each time was made from the recipe at that position, and different recipes make
@@ -20,9 +21,8 @@ fn expect_true_fingerprints<Recipe: Equal>(captures: [Capture], recipes: [Recipe
 
 test "names without a time are counted and left alone" {
   for name in ["9.jpg", "10.jpg", "calib.txt", "11.jpg.part"] { Fs.files["cam/{name}"] = [1] }
-  listing = listed()
-  expect listing.captures.map(capture => capture.time).sorted() == [9, 10]
-  expect listing.ignored == 2
+  expect read_camera().captures.map(capture => capture.time).sorted() == [9, 10]
+  expect chosen_names().ignored == 2
 }
 
 test "one different byte, anywhere, tells frames apart" {
@@ -34,7 +34,8 @@ test "one different byte, anywhere, tells frames apart" {
   Fs.files["cam/2"] = frame
   Fs.files["cam/3"] = changed
 
-  [first, second, third] = listed().captures.map(capture => capture.contents) else panic("3 files")
+  [first, second, third] =
+    read_camera().captures.map(capture => capture.contents) else panic("3 files")
   expect first?.size == size and third?.size == size
   expect first == second
   expect second != third
@@ -46,19 +47,18 @@ test "a folder, a link, a pipe or a forbidden file is unreadable" {
   file_details.make_pipe("cam/4", 0o600)
   file_details.chmod("cam/5", 0)
 
-  listing = listed()
-  expect listing.captures.map(capture => capture.contents is none)
-    == [false, true, true, true, true]
-  expect listing.errors.map(error => error.reason) == [:is_folder, :link, :not_file, :denied]
+  files = read_camera()
+  expect files.captures.map(capture => capture.contents is none) == [false, true, true, true, true]
+  expect files.errors.map(error => error.reason) == [:is_folder, :link, :not_file, :denied]
 }
 
 test "a failing disk never makes identical frames look different" {
   for name in ["1", "2", "3"] { Fs.files["cam/{name}"] = List.filled(10_000, u8(7)) }
   simulate(() => {
-    listing = listed() catch _ { return }
-    found = listing.captures.filter_map(capture => capture.contents)
+    files = read_camera() catch _ { return }
+    found = files.captures.filter_map(capture => capture.contents)
     expect found.all(fingerprint => fingerprint == found[0])
-    expect found.size + listing.errors.size == 3
+    expect found.size + files.errors.size == 3
   })
 }
 
@@ -89,7 +89,7 @@ test "files have the same fingerprint just if they have the same bytes" (picture
   Fs.files["cam/calib.txt"] = []
   for at, (length, mark) in pictures { Fs.files["cam/{at}"] = picture(length, mark) }
 
-  captures = listed().captures
+  captures = read_camera().captures
   expect captures.size == pictures.size and captures.all(capture => capture.contents is not none)
   expect_true_fingerprints(captures, pictures)
 }
@@ -97,7 +97,7 @@ test "files have the same fingerprint just if they have the same bytes" (picture
 test "frames that differ in the middle take one read each, even with the same header" {
   Fs.files["cam/1"] = picture(:long, :unmarked)
   Fs.files["cam/2"] = picture(:long, :in_middle)
-  expect listed().errors.is_empty()
+  expect read_camera().errors.is_empty()
   expect Disk.read_at.calls.size + Disk.read_at_yielding.calls.size == 2
 }
 
@@ -127,7 +127,7 @@ test "a file isn't read far past where it differs from every other" (sweeps: Swe
     allowed += min(4 * (in_common.max() else 0), sweep_bytes) + 24_000
   }
 
-  captures = listed().captures
+  captures = read_camera().captures
   expect places.size <= bytes_read() <= allowed
   expect_true_fingerprints(captures, places)
 }
@@ -141,9 +141,9 @@ test "files that are read at the same time are told apart, whichever gets ahead"
   }
 
   simulate(() => {
-    listing = listed() catch _ { return }
-    readable = listing.captures.filter(capture => capture.contents is not none)
-    expect readable.size + listing.errors.size == places.size
+    files = read_camera() catch _ { return }
+    readable = files.captures.filter(capture => capture.contents is not none)
+    expect readable.size + files.errors.size == places.size
     expect_true_fingerprints(readable, places)
   })
 }

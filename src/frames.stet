@@ -6,7 +6,8 @@ part proofs/frames
 // Why a file was rejected.
 pub type Flaw = short | frozen | duplicate | unreadable
 
-// Two files have equal fingerprints if, and only if, they have the same bytes.
+// Two files of one folder have equal fingerprints if, and only if, they have the same bytes. The
+// digest may cover just enough to tell a file from the others there, so it means nothing elsewhere.
 pub data Fingerprint { size: Int, digest: [u8; 32] }
 
 // A file whose name has a time. Its contents are none if it couldn't be read.

@@ -2,7 +2,7 @@
 import cli
 import io
 import system
-import ./folders
+import ./folders { FilesRead }
 import ./frames
 import ./json_report
 import ./matching { Time }
@@ -34,15 +34,15 @@ fn run(given: Options) -> Exit {
     invariant every sensor in sensors { sensor.has_one_extension() }
 
     SensorOptions { name, standards, .. } = wanted[at]
-    listing = folders.list(opened[at], chosen)
-    if listing.errors.first() is some(first) {
+    FilesRead { captures, errors } = folders.read_files(opened[at], chosen.timed)
+    if errors.first() is some(first) {
       has_unreadable = true
-      count = system.unquoted_line(listing.errors.size.with_noun("file", "files"))
+      count = system.unquoted_line(errors.size.with_noun("file", "files"))
       Log.line("stretches: couldn't read {count}, starting with {first}")
     }
 
-    files = frames.sift(listing.captures, standards)
-    sensors.push(Sensor { name, files, ignored: listing.ignored, correction: corrections[at] })
+    files = frames.sift(captures, standards)
+    sensors.push(Sensor { name, files, ignored: chosen.ignored, correction: corrections[at] })
   }
 
   found = survey.of(sensors, given.limits(), anchor)
