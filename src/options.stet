@@ -48,7 +48,13 @@ pub fn Options.limits(self) -> Limits {
 }
 
 // How one sensor's folder is read.
-pub data SensorOptions { name: Text, extension: Text?, standards: Standards, offset: Offset? }
+pub data SensorOptions {
+  folder: cli.File,
+  name: Text,
+  extension: Text?,
+  standards: Standards,
+  offset: Offset?,
+}
 
 // Returns the options of each folder. Fails with a `cli.Error` if any is invalid.
 pub fn Options.sensors(self) -> List<SensorOptions> {
@@ -72,6 +78,7 @@ pub fn Options.sensors(self) -> List<SensorOptions> {
   all_offsets = offsets_of(@offset, names, @unit)
 
   List.filled_by(names.size, at => SensorOptions {
+    folder: @folders[at],
     name: names[at],
     extension: extensions[at],
     standards: Standards { min_bytes: min_bytes[at] else 1, frozen_run: frozen_runs[at] else 2 },
