@@ -11,6 +11,9 @@ pub type Cause =
   | stopped           // It wrote nothing, and never wrote another sound frame.
   | out_of_step       // It kept writing, but not when the others did.
 
+// A cause that means that a frame was lost.
+type Loss = Cause where it is not :out_of_step
+
 // Sensors are given by their positions. `also_silent` has the others that fell silent too.
 pub data Ending { sensor: Int, cause: Cause, also_silent: List<Int> }
 
@@ -55,20 +58,21 @@ spec fn Track.is_due_after(self, position: Int, file: Reject, max_gap: Int) -> B
     and not @times.any(time => @times[position] < time < file.time)
 }
 
-// The sensor did what `cause` says, after its frame at `position`.
-spec fn Track.shows(self, position: Int, cause: Cause, max_gap: Int) -> Bool {
+// After its frame at `position`, the sensor had this loss, or it lost nothing if that's none.
+spec fn Track.shows(self, position: Int, loss: Cause?, max_gap: Int) -> Bool {
   if not (0 <= position < @times.size) { return false }
   has_reject = @rejects.any(file => @is_due_after(position, file, max_gap))
   is_last = position + 1 == @times.size
   is_late = @is_silent_after(position, max_gap)
     or 2 * (@times[position + 1] - @times[position]) > 3 * @usual_wait
-  match cause {
-    :rejected(file) => @rejects.has(file)
+  match loss {
+    none => not has_reject and not is_late
+    some(:rejected(file)) => @rejects.has(file)
       and @is_due_after(position, file, max_gap)
       and not @rejects.any(other => @times[position] < other.time < file.time)
-    :stopped => not has_reject and is_last
-    :missing => not has_reject and not is_last and is_late
-    :out_of_step => not has_reject and not is_late
+    some(:stopped) => not has_reject and is_last
+    some(:missing) => not has_reject and not is_last and is_late
+    some(:out_of_step) => false
   }
 }
 
@@ -77,16 +81,24 @@ data Wait {
   sensor: Int,
   position: Int,  // of the frame that it starts at
   start: Time,
-  cause: Cause,      // the ending's cause, if this wait is to blame
+  loss: Loss?,       // none if no frame was lost in it
   is_silence: Bool,  // longer than the allowed gap, or endless
   stray: Int,        // how far it is from the usual wait, or 0 if it's endless
 }
+
+// Blames the wait's sensor for the loss in it.
+fn Wait.blame(self, take also_silent: List<Int> = []) -> Ending {
+  cause = @loss else panic("only a wait with a loss is blamed")
+  Ending { sensor: @sensor, cause, also_silent }
+}
+
+fn out_of_step(sensor: Int) -> Ending { Ending { sensor, cause: :out_of_step, also_silent: [] } }
 
 fn Track.wait_after(self, sensor: Int, position: Int, max_gap: Int) -> Wait {
   proved require 0 <= position < @times.size and max_gap >= 0
   claim result.sensor == sensor and result.position == position and result.start == @times[position]
   claim result.is_silence == @is_silent_after(position, max_gap)
-  claim @shows(position, result.cause, max_gap)
+  claim @shows(position, result.loss, max_gap)
 
   start = @times[position]
   length = @times.get(position + 1).map(next => next - start)
@@ -95,17 +107,17 @@ fn Track.wait_after(self, sensor: Int, position: Int, max_gap: Int) -> Wait {
   is_silence = length is not some(span) or span > max_gap
   stray = if length is some(span) { span - @usual_wait } else { 0 }
 
-  cause: Cause = if reject is some(file) and file.time - start <= reach {
+  loss: Loss? = if reject is some(file) and file.time - start <= reach {
     :rejected(file)
   } else if length is none {
     :stopped
   } else if is_silence or stray > @usual_wait / 2 {
     :missing
   } else {
-    :out_of_step
+    none
   }
 
-  Wait { sensor, position, start, cause, is_silence, stray: stray.abs() }
+  Wait { sensor, position, start, loss, is_silence, stray: stray.abs() }
 }
 
 // Returns the times on either side of `time` at which a frame was due, or nothing if `time` isn't
@@ -215,7 +227,7 @@ pub spec fn Break.is_far_apart(self, sensor: Int) -> Bool {
 // The sensor lost nothing after any of its frames that come before the position `end`.
 spec fn Break.is_steady_until(self, sensor: Int, end: Int) -> Bool {
   every position in 0..end {
-    if @has_frame(sensor, position) { @tracks[sensor].shows(position, :out_of_step, @max_gap) }
+    if @has_frame(sensor, position) { @tracks[sensor].shows(position, none, @max_gap) }
   }
 }
 
@@ -266,7 +278,7 @@ pub fn explain(
   if silences.first() is some(first) {
     also_silent = silences[1..].map(wait => wait.sensor)
     proof first_silence_is_true(gap, waits, silences, also_silent)
-    return Ending { sensor: first.sensor, cause: first.cause, also_silent }
+    return first.blame(also_silent)
   }
 
   prove every s: Int { not gap.falls_silent(s) }
@@ -280,19 +292,19 @@ pub fn explain(
   })
 
   // A lost frame is no explanation if the sensors that lost none didn't agree either.
-  losses = waits.filter(wait => wait.cause is not :out_of_step)
+  losses = waits.filter(wait => wait.loss is not none)
   lossy = Set.of(losses.map(wait => wait.sensor)).keys()
   if can_match_without(lossy, in_time, limits) {
     harmless = harmless_among(lossy, tracks, last, in_time, limits)
     if losses.first_where(wait => not harmless.has(wait.sensor)) is some(first) {
-      return Ending { sensor: first.sensor, cause: first.cause, also_silent: [] }
+      return first.blame()
     }
   }
 
   is_odd_one_out = List.filled_by(tracks.size, s => can_match_without([s], in_time, limits))
   oddest = waits.max_by(wait => (is_odd_one_out[wait.sensor], wait.stray))
     else panic("each sensor has a wait after its frame in the last set")
-  Ending { sensor: oddest.sensor, cause: :out_of_step, also_silent: [] }
+  out_of_step(oddest.sensor)
 }
 
 // Blames the first sensor whose frames in `last` and `next` are too far apart, for its first loss.
@@ -311,8 +323,8 @@ fn blame_far_apart(
 
   apart = List.filled_by(tracks.size, s => tracks[s].times[next[s]] - tracks[s].times[last[s]])
   sensor = apart.find_where(span => span > max_gap) else panic("a stretch ends at a long gap")
-  loss = waits.first_where(wait => wait.sensor == sensor and wait.cause is not :out_of_step)
-  Ending { sensor, cause: loss?.cause else :out_of_step, also_silent: [] }
+  first = waits.first_where(wait => wait.sensor == sensor and wait.loss is not none)
+  if first is some(wait) { wait.blame() } else { out_of_step(sensor) }
 }
 
 // The waits are true, and there is one for each frame that's looked at.
@@ -332,7 +344,7 @@ spec fn Break.has_wait(self, wait: Wait) -> Bool {
   @has_frame(wait.sensor, wait.position)
     and wait.start == @tracks[wait.sensor].times[wait.position]
     and wait.is_silence == @has_silence(wait.sensor, wait.position)
-    and @tracks[wait.sensor].shows(wait.position, wait.cause, @max_gap)
+    and @tracks[wait.sensor].shows(wait.position, wait.loss, @max_gap)
 }
 
 // Returns the waits that began while a set could still have followed `last`, earliest first.

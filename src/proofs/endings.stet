@@ -21,7 +21,7 @@ proof fn first_silence_is_true(gap: Break, waits: [Wait], silences: [Wait], also
   first = silences[0]
   claim gap.has_wait(first)
     and gap.has_silence(first.sensor, first.position)
-    and first.cause != :out_of_step
+    and first.loss is not none
   claim every s: Int {
     every position: Int {
       if gap.has_silence(s, position) { first.start <= gap.tracks[s].times[position] }
