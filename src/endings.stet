@@ -148,11 +148,10 @@ fn Track.mended(self, position: Int, near: [Time], max_gap: Span) -> Timeline {
   (rejected + due).filter(time => 0 < time - from <= max_gap).sorted()
 }
 
-// The end of a stretch, as the claims see it. `last` is its last set, and `next` is the next
-// stretch's first.
-pub spec data Break { tracks: List<Track>, last: FrameSet, next: FrameSet?, max_gap: Int }
+// Where a stretch ended. `last` is its last set, and `next` is the next stretch's first.
+pub data Boundary { tracks: [Track], last: [Int], next: [Int]?, limits: Limits }
 
-pub spec fn Break.is_valid(self) -> Bool {
+pub spec fn Boundary.is_valid(self) -> Bool {
   @tracks.size > 0
     and @last.size == @tracks.size
     and (every s in 0..@tracks.size { 0 <= @last[s] < @tracks[s].times.size })
@@ -165,24 +164,24 @@ pub spec fn Break.is_valid(self) -> Bool {
 
 // The sensor's frame at `position` is its frame in the last set, or is in the allowed gap after
 // that, and before the next stretch.
-spec fn Break.has_frame(self, sensor: Int, position: Int) -> Bool {
+spec fn Boundary.has_frame(self, sensor: Int, position: Int) -> Bool {
   @is_valid()
     and 0 <= sensor < @tracks.size
     and @last[sensor] <= position < @tracks[sensor].times.size
-    and @tracks[sensor].times[position] - @tracks[sensor].times[@last[sensor]] <= @max_gap
+    and @tracks[sensor].times[position] - @tracks[sensor].times[@last[sensor]] <= @limits.max_gap
     and if @next is some(set) { position < set[sensor] } else { true }
 }
 
-spec fn Break.has_silence(self, sensor: Int, position: Int) -> Bool {
-  @has_frame(sensor, position) and @tracks[sensor].is_silent_after(position, @max_gap)
+spec fn Boundary.has_silence(self, sensor: Int, position: Int) -> Bool {
+  @has_frame(sensor, position) and @tracks[sensor].is_silent_after(position, @limits.max_gap)
 }
 
-spec fn Break.falls_silent(self, sensor: Int) -> Bool {
+spec fn Boundary.falls_silent(self, sensor: Int) -> Bool {
   any position: Int { @has_silence(sensor, position) }
 }
 
 // What's said of the blamed sensor happened. `out_of_step` says only that none fell silent.
-pub spec fn Break.has_cause(self, ending: Ending) -> Bool {
+pub spec fn Boundary.has_cause(self, ending: Ending) -> Bool {
   if not (0 <= ending.sensor < @tracks.size) { return false }
   if ending.cause is :out_of_step {
     return every s in 0..@tracks.size { not @falls_silent(s) }
@@ -190,15 +189,15 @@ pub spec fn Break.has_cause(self, ending: Ending) -> Bool {
 
   any position: Int {
     @has_frame(ending.sensor, position)
-      and @tracks[ending.sensor].shows(position, ending.cause, @max_gap)
+      and @tracks[ending.sensor].shows(position, ending.cause, @limits.max_gap)
   }
 }
 
 // If any sensor fell silent, the blamed one was the first, and the cause is that silence's.
-pub spec fn Break.blames_first_silence(self, ending: Ending) -> Bool {
+pub spec fn Boundary.blames_first_silence(self, ending: Ending) -> Bool {
   (every s in 0..@tracks.size { not @falls_silent(s) }) or any first: Int {
     @has_silence(ending.sensor, first)
-      and @tracks[ending.sensor].shows(first, ending.cause, @max_gap)
+      and @tracks[ending.sensor].shows(first, ending.cause, @limits.max_gap)
       and every s in 0..@tracks.size {
         every position: Int {
           if @has_silence(s, position) {
@@ -210,125 +209,133 @@ pub spec fn Break.blames_first_silence(self, ending: Ending) -> Bool {
 }
 
 // The other sensors that fell silent are all listed, and no others are.
-pub spec fn Break.lists_the_silent(self, ending: Ending) -> Bool {
+pub spec fn Boundary.lists_the_silent(self, ending: Ending) -> Bool {
   every s: Int {
     ending.also_silent.has(s) == (s != ending.sensor and @falls_silent(s))
   }
 }
 
 // The sensor's frames in the last set and the next are further apart than the allowed gap.
-pub spec fn Break.is_far_apart(self, sensor: Int) -> Bool {
+pub spec fn Boundary.is_far_apart(self, sensor: Int) -> Bool {
   @is_valid()
     and 0 <= sensor < @tracks.size
     and @next is some(set)
-    and @tracks[sensor].times[set[sensor]] - @tracks[sensor].times[@last[sensor]] > @max_gap
+    and @tracks[sensor].times[set[sensor]] - @tracks[sensor].times[@last[sensor]] > @limits.max_gap
 }
 
 // The sensor lost nothing after any of its frames that come before the position `end`.
-spec fn Break.is_steady_until(self, sensor: Int, end: Int) -> Bool {
+spec fn Boundary.is_steady_until(self, sensor: Int, end: Int) -> Bool {
   every position in 0..end {
-    if @has_frame(sensor, position) { @tracks[sensor].shows(position, none, @max_gap) }
+    if @has_frame(sensor, position) { @tracks[sensor].shows(position, none, @limits.max_gap) }
   }
 }
 
 // The cause is the sensor's first loss, or `out_of_step` if it had none.
-spec fn Break.has_first_loss(self, sensor: Int, cause: Cause) -> Bool {
+spec fn Boundary.has_first_loss(self, sensor: Int, cause: Cause) -> Bool {
   if not (0 <= sensor < @tracks.size) { return false }
   if cause is :out_of_step { return @is_steady_until(sensor, @tracks[sensor].times.size) }
   any first: Int {
     @has_frame(sensor, first)
-      and @tracks[sensor].shows(first, cause, @max_gap)
+      and @tracks[sensor].shows(first, cause, @limits.max_gap)
       and @is_steady_until(sensor, first)
   }
 }
 
 // If no sensor fell silent, the blamed one is the first whose frames are too far apart.
-pub spec fn Break.blames_first_far_apart(self, ending: Ending) -> Bool {
+pub spec fn Boundary.blames_first_far_apart(self, ending: Ending) -> Bool {
   (any s in 0..@tracks.size { @falls_silent(s) })
     or (@is_far_apart(ending.sensor)
       and (every s in 0..ending.sensor { not @is_far_apart(s) })
       and @has_first_loss(ending.sensor, ending.cause))
 }
 
-// Explains why a stretch ended with the set `last`. `next` is the next stretch's first set, and
-// `could_go_on` says that another could have followed in time, which happens only with an anchor.
+// Explains why the stretch ended. `could_go_on` says that a set could have followed it in time,
+// which happens only with an anchor.
 //
-// It looks at the waits that began while a set could still have followed, and takes the strongest
-// evidence that they have: a silence, then a lost frame, and then a change of rhythm.
-pub fn explain(
-  tracks: List<Track>,
-  last: FrameSet,
-  next: FrameSet?,
-  limits: Limits,
-  could_go_on: Bool = false,
-) -> Ending {
-  spec gap = Break { tracks, last, next, max_gap: limits.max_gap }
-  proved require gap.is_valid()
+// It takes the strongest evidence that there is, by the four steps in NOTES.md: a silence, then
+// nearest frames that are too far apart, then a lost frame, and then a change of rhythm.
+pub fn Boundary.explain(self, could_go_on: Bool = false) -> Ending {
+  proved require @is_valid()
   proved require if could_go_on {
-    any s in 0..tracks.size { gap.is_far_apart(s) }
+    any s in 0..@tracks.size { @is_far_apart(s) }
   }
 
-  claim gap.has_cause(result)
-  claim gap.blames_first_silence(result)
-  claim gap.lists_the_silent(result)
-  claim if could_go_on { gap.blames_first_far_apart(result) }
+  claim @has_cause(result)
+  claim @blames_first_silence(result)
+  claim @lists_the_silent(result)
+  claim if could_go_on { @blames_first_far_apart(result) }
 
-  waits = waits_after(tracks, last, next, limits.max_gap)
+  waits = @waits()
+  if @blame_silence(waits) is some(ending) { return ending }
+
+  prove every s: Int { not @falls_silent(s) }
+  if could_go_on and @blame_far_apart(waits) is some(ending) { return ending }
+  in_time = @frames_in_time()
+  @blame_loss(waits, in_time) else @blame_odd_one_out(waits, in_time)
+}
+
+// Step 1. Blames the first sensor to fall silent, if any did.
+fn Boundary.blame_silence(self, waits: [Wait]) -> Ending? {
+  proved require @has_waits(waits) and waits.sorted((a, b) => a.start < b.start)
+
   silences = waits.filter(wait => wait.is_silence)
-  if silences.first() is some(first) {
-    also_silent = silences[1..].map(wait => wait.sensor)
-    proof first_silence_is_true(gap, waits, silences, also_silent)
-    return first.blame(also_silent)
+  first = try silences.first()
+  also_silent = silences[1..].map(wait => wait.sensor)
+  proof first_silence_is_true(self, waits, silences, also_silent)
+  first.blame(also_silent)
+}
+
+// Step 2. Blames the first sensor whose frames in the last set and the next are too far apart.
+fn Boundary.blame_far_apart(self, waits: [Wait]) -> Ending? {
+  proved require any s in 0..@tracks.size { @is_far_apart(s) }
+  proved require @has_waits(waits) and waits.sorted((a, b) => a.start < b.start)
+  claim if result is some(ending) {
+    @is_far_apart(ending.sensor) and every s in 0..ending.sensor { not @is_far_apart(s) }
   }
 
-  prove every s: Int { not gap.falls_silent(s) }
-  if could_go_on and next is some(set) {
-    return blame_far_apart(tracks, last, set, waits, limits.max_gap)
+  claim if result is some(ending) {
+    @has_first_loss(ending.sensor, ending.cause) and ending.also_silent.is_empty()
   }
 
-  in_time = List.filled_by(tracks.size, s => {
-    times = tracks[s].times
-    copy times[last[s] + 1..stretches.first_too_late(times, last[s], limits.max_gap)]
-  })
+  next = try @next
+  apart = List.filled_by(@tracks.size, s => @tracks[s].times[next[s]] - @tracks[s].times[@last[s]])
+  sensor =
+    apart.find_where(span => span > @limits.max_gap) else panic("a stretch ends at a long gap")
+  first = waits.first_where(wait => wait.sensor == sensor and wait.loss is not none)
+  if first is some(wait) { wait.blame() } else { out_of_step(sensor) }
+}
 
-  // A lost frame is no explanation if the sensors that lost none didn't agree either.
+// Step 3. Blames the first sensor to lose a frame, of those whose losses cost the set.
+fn Boundary.blame_loss(self, waits: [Wait], in_time: [Timeline]) -> Ending? {
   losses = waits.filter(wait => wait.loss is not none)
   lossy = Set.of(losses.map(wait => wait.sensor)).keys()
-  if can_match_without(lossy, in_time, limits) {
-    harmless = harmless_among(lossy, tracks, last, in_time, limits)
-    if losses.first_where(wait => not harmless.has(wait.sensor)) is some(first) {
-      return first.blame()
-    }
-  }
 
-  is_odd_one_out = List.filled_by(tracks.size, s => can_match_without([s], in_time, limits))
+  // A lost frame is no explanation if the sensors that lost none didn't agree either.
+  if not can_match_without(lossy, in_time, @limits) { return none }
+  harmless = @harmless_among(lossy, in_time)
+  first = try losses.first_where(wait => not harmless.has(wait.sensor))
+  first.blame()
+}
+
+// Step 4. Blames a sensor without which the others agreed. If there are several, or none, it's the
+// one whose wait strayed furthest.
+fn Boundary.blame_odd_one_out(self, waits: [Wait], in_time: [Timeline]) -> Ending {
+  is_odd_one_out = List.filled_by(@tracks.size, s => can_match_without([s], in_time, @limits))
   oddest = waits.max_by(wait => (is_odd_one_out[wait.sensor], wait.stray))
     else panic("each sensor has a wait after its frame in the last set")
   out_of_step(oddest.sensor)
 }
 
-// Blames the first sensor whose frames in `last` and `next` are too far apart, for its first loss.
-fn blame_far_apart(
-  tracks: List<Track>,
-  last: FrameSet,
-  next: FrameSet,
-  waits: [Wait],
-  max_gap: Span,
-) -> Ending {
-  spec gap = Break { tracks, last, next, max_gap }
-  proved require any s in 0..tracks.size { gap.is_far_apart(s) }
-  proved require gap.has_waits(waits) and waits.sorted((a, b) => a.start < b.start)
-  claim gap.is_far_apart(result.sensor) and every s in 0..result.sensor { not gap.is_far_apart(s) }
-  claim gap.has_first_loss(result.sensor, result.cause) and result.also_silent.is_empty()
-
-  apart = List.filled_by(tracks.size, s => tracks[s].times[next[s]] - tracks[s].times[last[s]])
-  sensor = apart.find_where(span => span > max_gap) else panic("a stretch ends at a long gap")
-  first = waits.first_where(wait => wait.sensor == sensor and wait.loss is not none)
-  if first is some(wait) { wait.blame() } else { out_of_step(sensor) }
+// Returns each sensor's frames in the allowed gap after its frame in the last set.
+fn Boundary.frames_in_time(self) -> List<Timeline> {
+  List.filled_by(@tracks.size, s => {
+    times = @tracks[s].times
+    copy times[@last[s] + 1..stretches.first_too_late(times, @last[s], @limits.max_gap)]
+  })
 }
 
 // The waits are true, and there is one for each frame that's looked at.
-spec fn Break.has_waits(self, waits: [Wait]) -> Bool {
+spec fn Boundary.has_waits(self, waits: [Wait]) -> Bool {
   (every wait in waits { @has_wait(wait) })
     and waits.all_distinct(wait => (wait.sensor, wait.position))
     and every s: Int {
@@ -340,39 +347,38 @@ spec fn Break.has_waits(self, waits: [Wait]) -> Bool {
     }
 }
 
-spec fn Break.has_wait(self, wait: Wait) -> Bool {
+spec fn Boundary.has_wait(self, wait: Wait) -> Bool {
   @has_frame(wait.sensor, wait.position)
     and wait.start == @tracks[wait.sensor].times[wait.position]
     and wait.is_silence == @has_silence(wait.sensor, wait.position)
-    and @tracks[wait.sensor].shows(wait.position, wait.loss, @max_gap)
+    and @tracks[wait.sensor].shows(wait.position, wait.loss, @limits.max_gap)
 }
 
 // Returns the waits that began while a set could still have followed `last`, earliest first.
-fn waits_after(tracks: List<Track>, last: FrameSet, next: FrameSet?, max_gap: Span) -> List<Wait> {
-  spec gap = Break { tracks, last, next, max_gap }
-  proved require gap.is_valid()
-  claim gap.has_waits(result) and result.sorted((a, b) => a.start < b.start)
+fn Boundary.waits(self) -> List<Wait> {
+  proved require @is_valid()
+  claim @has_waits(result) and result.sorted((a, b) => a.start < b.start)
 
   var waits = List<Wait>()
-  for sensor, track in tracks {
-    too_late = stretches.first_too_late(track.times, last[sensor], max_gap)
-    end = if next is some(set) { min(too_late, set[sensor]) } else { too_late }
-    for position in last[sensor]..end {
+  for sensor, track in @tracks {
+    too_late = stretches.first_too_late(track.times, @last[sensor], @limits.max_gap)
+    end = if @next is some(set) { min(too_late, set[sensor]) } else { too_late }
+    for position in @last[sensor]..end {
       invariant every wait in waits {
-        gap.has_wait(wait)
+        @has_wait(wait)
           and (wait.sensor < sensor or (wait.sensor == sensor and wait.position < position))
       }
 
       invariant waits.all_distinct(wait => (wait.sensor, wait.position))
       invariant every s in 0..=sensor {
         every p: Int {
-          if gap.has_frame(s, p) and (s < sensor or p < position) {
+          if @has_frame(s, p) and (s < sensor or p < position) {
             waits.any(wait => wait.sensor == s and wait.position == p)
           }
         }
       }
 
-      waits.push(track.wait_after(sensor, position, max_gap))
+      waits.push(track.wait_after(sensor, position, @limits.max_gap))
     }
   }
 
@@ -385,25 +391,21 @@ fn waits_after(tracks: List<Track>, last: FrameSet, next: FrameSet?, max_gap: Sp
 // Returns the sensors in `lossy` whose losses didn't cost the set, since it would have followed
 // `last` if only the others had lost nothing. Where either of two could be cleared, the later in
 // `lossy` is.
-fn harmless_among(
-  lossy: [Int],
-  tracks: [Track],
-  last: FrameSet,
-  in_time: [Timeline],
-  limits: Limits,
-) -> List<Int> {
-  proved require last.size == tracks.size and in_time.size == tracks.size
-  proved require every s in lossy { 0 <= s < tracks.size and 0 <= last[s] < tracks[s].times.size }
+fn Boundary.harmless_among(self, lossy: [Int], in_time: [Timeline]) -> List<Int> {
+  proved require @last.size == @tracks.size and in_time.size == @tracks.size
+  proved require every s in lossy {
+    0 <= s < @tracks.size and 0 <= @last[s] < @tracks[s].times.size
+  }
 
   sound = in_time.flat_map(times => times)
   var timelines = copy in_time, harmless = List<Int>()
   for s in lossy {
-    timelines[s] = tracks[s].mended(last[s], sound, limits.max_gap)
+    timelines[s] = @tracks[s].mended(@last[s], sound, @limits.max_gap)
   }
 
   for s in lossy.reversed() {
     mended = replace(edit timelines[s], in_time[s])
-    if can_match_without([], timelines, limits) { harmless.push(s) } else { timelines[s] = mended }
+    if can_match_without([], timelines, @limits) { harmless.push(s) } else { timelines[s] = mended }
   }
 
   harmless

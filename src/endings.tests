@@ -4,8 +4,14 @@ import ./small_drives { Drive, SmallSpan, possible_sets, timelines_of }
 fn endings_of(tracks: [Track], limits: Limits) -> List<Ending> {
   timelines = tracks.map(track => track.times)
   sets = stretches.choose_sets(timelines, limits)
-  stretches.split(timelines, sets, limits)
-    .map(stretch => explain(tracks, sets[stretch.last], sets.get(stretch.last + 1), limits))
+  stretches.split(timelines, sets, limits).map(
+    stretch => Boundary {
+      tracks,
+      last: sets[stretch.last],
+      next: sets.get(stretch.last + 1),
+      limits,
+    }.explain()
+  )
 }
 
 fn first_ending(tracks: [Track]) -> Ending {
@@ -194,7 +200,7 @@ test "mending the blamed sensor helps, by itself or with others" (drive: FlakyDr
 
   for stretch in stretches.split(timelines, sets, limits) {
     last = sets[stretch.last]
-    blamed = explain(tracks, last, sets.get(stretch.last + 1), limits).sensor
+    blamed = Boundary { tracks, last, next: sets.get(stretch.last + 1), limits }.explain().sensor
 
     // No stretch can outlast a silence, whatever is mended.
     times = timelines[blamed]
@@ -343,7 +349,7 @@ fn expect_plain_endings(tracks: List<Track>, limits: Limits) {
       last = sets[stretch.last]
       next = sets.get(stretch.last + 1)
       could_go_on = stretches.latest_follower(timelines, last, limits) is not none
-      expect explain(tracks, last, next, limits, could_go_on)
+      expect Boundary { tracks, last, next, limits }.explain(could_go_on)
         == plain_ending(tracks, last, next, limits)
     }
   }

@@ -1,6 +1,6 @@
 // Puts the survey together, from each sensor's sifted files.
 import ./anchors
-import ./endings { Break, Ending, Track }
+import ./endings { Boundary, Ending, Track }
 import ./frames { Frame, Sifted }
 import ./matching { FrameSet, Timeline }
 import ./names
@@ -47,13 +47,13 @@ spec fn Survey.time(self, set: Int, sensor: Int) -> Int {
   @sensors[sensor].files.sound[@sets[set][sensor]].time
 }
 
-spec fn break_after(tracks: [Track], sets: [FrameSet], stretch: Stretch, limits: Limits) -> Break {
-  Break {
-    tracks,
-    last: sets[stretch.last],
-    next: sets.get(stretch.last + 1),
-    max_gap: limits.max_gap,
-  }
+spec fn boundary_after(
+  tracks: [Track],
+  sets: [FrameSet],
+  stretch: Stretch,
+  limits: Limits,
+) -> Boundary {
+  Boundary { tracks, last: sets[stretch.last], next: sets.get(stretch.last + 1), limits }
 }
 
 // `anchor` is the position of the sensor whose frames are paired with the others' nearest.
@@ -130,17 +130,19 @@ pub fn of(sensors: List<Sensor>, limits: Limits, anchor: Int? = none) -> Survey 
 
   // What's said of the sensors that ended each stretch is true.
   claim every at, stretch in result.stretches {
-    gap = break_after(tracks_of(sensors), result.sets, stretch, limits)
+    boundary = boundary_after(tracks_of(sensors), result.sets, stretch, limits)
     ending = result.endings[at]
-    gap.has_cause(ending) and gap.blames_first_silence(ending) and gap.lists_the_silent(ending)
+    boundary.has_cause(ending)
+      and boundary.blames_first_silence(ending)
+      and boundary.lists_the_silent(ending)
   }
 
   // If a set could have followed, the blame goes to the frames that were taken in its place.
   claim every at, stretch in result.stretches {
-    gap = break_after(tracks_of(sensors), result.sets, stretch, limits)
+    boundary = boundary_after(tracks_of(sensors), result.sets, stretch, limits)
     every next: FrameSet {
-      if stretches.can_follow(timelines_of(sensors), gap.last, next, limits) {
-        gap.blames_first_far_apart(result.endings[at])
+      if stretches.can_follow(timelines_of(sensors), boundary.last, next, limits) {
+        boundary.blames_first_far_apart(result.endings[at])
       }
     }
   }
@@ -206,16 +208,18 @@ fn endings_of(
   proved require every stretch in found { stretches.may_end(timelines, sets, stretch.last, limits) }
   claim result.size == found.size
   claim every at, stretch in found {
-    gap = break_after(tracks, sets, stretch, limits)
+    boundary = boundary_after(tracks, sets, stretch, limits)
     ending = result[at]
-    gap.has_cause(ending) and gap.blames_first_silence(ending) and gap.lists_the_silent(ending)
+    boundary.has_cause(ending)
+      and boundary.blames_first_silence(ending)
+      and boundary.lists_the_silent(ending)
   }
 
   claim every at, stretch in found {
-    gap = break_after(tracks, sets, stretch, limits)
+    boundary = boundary_after(tracks, sets, stretch, limits)
     every next: FrameSet {
-      if has_anchor and stretches.can_follow(timelines, gap.last, next, limits) {
-        gap.blames_first_far_apart(result[at])
+      if has_anchor and stretches.can_follow(timelines, boundary.last, next, limits) {
+        boundary.blames_first_far_apart(result[at])
       }
     }
   }
@@ -223,7 +227,7 @@ fn endings_of(
   found.map(stretch => {
     last = sets[stretch.last]
     could_go_on = has_anchor and stretches.latest_follower(timelines, last, limits) is not none
-    endings.explain(tracks, last, sets.get(stretch.last + 1), limits, could_go_on)
+    Boundary { tracks, last, next: sets.get(stretch.last + 1), limits }.explain(could_go_on)
   })
 }
 

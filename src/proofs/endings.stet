@@ -13,23 +13,28 @@ proof fn middle_is_median(waits: [Int], sorted: [Int], middle: Int) {
   }
 }
 
-proof fn first_silence_is_true(gap: Break, waits: [Wait], silences: [Wait], also_silent: [Int]) {
-  require gap.has_waits(waits), waits.sorted((a, b) => a.start < b.start)
+proof fn first_silence_is_true(
+  boundary: Boundary,
+  waits: [Wait],
+  silences: [Wait],
+  also_silent: [Int],
+) {
+  require boundary.has_waits(waits), waits.sorted((a, b) => a.start < b.start)
   require silences == waits.filter(wait => wait.is_silence), silences.size > 0
   require also_silent == silences[1..].map(wait => wait.sensor)
 
   first = silences[0]
-  claim gap.has_wait(first)
-    and gap.has_silence(first.sensor, first.position)
+  claim boundary.has_wait(first)
+    and boundary.has_silence(first.sensor, first.position)
     and first.loss is not none
   claim every s: Int {
     every position: Int {
-      if gap.has_silence(s, position) { first.start <= gap.tracks[s].times[position] }
+      if boundary.has_silence(s, position) { first.start <= boundary.tracks[s].times[position] }
     }
   }
 
   claim every s: Int {
-    also_silent.has(s) == (s != first.sensor and gap.falls_silent(s))
+    also_silent.has(s) == (s != first.sensor and boundary.falls_silent(s))
   }
 
   // A silence outlasts the allowed gap, so a sensor has at most one.
