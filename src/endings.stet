@@ -249,29 +249,36 @@ pub spec fn Boundary.blames_first_far_apart(self, ending: Ending) -> Bool {
       and @has_first_loss(ending.sensor, ending.cause))
 }
 
-// Explains why the stretch ended. `could_go_on` says that a set could have followed it in time,
-// which happens only with an anchor.
+// A set could have followed the last one in time, which happens only with an anchor.
+pub spec fn Boundary.could_go_on(self) -> Bool {
+  @is_valid() and any set: FrameSet {
+    stretches.can_follow(@tracks.map(track => track.times), @last, set, @limits)
+  }
+}
+
+// Explains why the stretch ended.
 //
 // It takes the strongest evidence that there is, by the four steps in NOTES.md: a silence, then
 // nearest frames that are too far apart, then a lost frame, and then a change of rhythm.
-pub fn Boundary.explain(self, could_go_on: Bool = false) -> Ending {
+pub fn Boundary.explain(self) -> Ending {
   proved require @is_valid()
-  proved require if could_go_on {
+  proved require if @could_go_on() {
     any s in 0..@tracks.size { @is_far_apart(s) }
   }
 
   claim @has_cause(result)
   claim @blames_first_silence(result)
   claim @lists_the_silent(result)
-  claim if could_go_on { @blames_first_far_apart(result) }
+  claim if @could_go_on() { @blames_first_far_apart(result) }
 
   waits = @waits()
   if @blame_silence(waits) is some(ending) { return ending }
 
   prove every s: Int { not @falls_silent(s) }
-  if could_go_on and @blame_far_apart(waits) is some(ending) { return ending }
   in_time = @frames_in_time()
-  @blame_loss(waits, in_time) else @blame_odd_one_out(waits, in_time)
+  if @blame_far_apart(waits, in_time) is some(ending) { return ending }
+  if @blame_loss(waits, in_time) is some(ending) { return ending }
+  @blame_odd_one_out(waits, in_time)
 }
 
 // Step 1. Blames the first sensor to fall silent, if any did.
@@ -285,10 +292,16 @@ fn Boundary.blame_silence(self, waits: [Wait]) -> Ending? {
   first.blame(also_silent)
 }
 
-// Step 2. Blames the first sensor whose frames in the last set and the next are too far apart.
-fn Boundary.blame_far_apart(self, waits: [Wait]) -> Ending? {
-  proved require any s in 0..@tracks.size { @is_far_apart(s) }
+// Step 2. If a set could have followed, it blames the first sensor whose frames in the last set and
+// the next are too far apart.
+fn Boundary.blame_far_apart(self, waits: [Wait], in_time: [Timeline]) -> Ending? {
+  proved require @is_valid() and in_time == @frames_in_time()
+  proved require if @could_go_on() {
+    any s in 0..@tracks.size { @is_far_apart(s) }
+  }
+
   proved require @has_waits(waits) and waits.sorted((a, b) => a.start < b.start)
+  claim (result is not none) == @could_go_on()
   claim if result is some(ending) {
     @is_far_apart(ending.sensor) and every s in 0..ending.sensor { not @is_far_apart(s) }
   }
@@ -297,7 +310,8 @@ fn Boundary.blame_far_apart(self, waits: [Wait]) -> Ending? {
     @has_first_loss(ending.sensor, ending.cause) and ending.also_silent.is_empty()
   }
 
-  next = try @next
+  if not matching.has_set(in_time, @limits.tolerance) { return none }
+  next = @next else panic("no set can follow the last stretch")
   apart = List.filled_by(@tracks.size, s => @tracks[s].times[next[s]] - @tracks[s].times[@last[s]])
   sensor =
     apart.find_where(span => span > @limits.max_gap) else panic("a stretch ends at a long gap")
@@ -418,5 +432,5 @@ fn can_match_without(left_out: [Int], timelines: [Timeline], limits: Limits) -> 
     if not left_out.has(sensor) { others.push(times) }
   }
 
-  others.is_empty() or not matching.latest_sets(others, limits.tolerance).is_empty()
+  others.is_empty() or matching.has_set(others, limits.tolerance)
 }

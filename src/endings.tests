@@ -4,14 +4,10 @@ import ./small_drives { Drive, SmallSpan, possible_sets, timelines_of }
 fn endings_of(tracks: [Track], limits: Limits) -> List<Ending> {
   timelines = tracks.map(track => track.times)
   sets = stretches.choose_sets(timelines, limits)
-  stretches.split(timelines, sets, limits).map(
-    stretch => Boundary {
-      tracks,
-      last: sets[stretch.last],
-      next: sets.get(stretch.last + 1),
-      limits,
-    }.explain()
-  )
+  stretches.split(timelines, sets, limits).map(stretch => {
+    next = sets.get(stretch.last + 1)
+    Boundary { tracks, last: sets[stretch.last], next, limits }.explain()
+  })
 }
 
 fn first_ending(tracks: [Track]) -> Ending {
@@ -348,8 +344,7 @@ fn expect_plain_endings(tracks: List<Track>, limits: Limits) {
     for stretch in stretches.split(timelines, sets, limits) {
       last = sets[stretch.last]
       next = sets.get(stretch.last + 1)
-      could_go_on = stretches.latest_follower(timelines, last, limits) is not none
-      expect Boundary { tracks, last, next, limits }.explain(could_go_on)
+      expect Boundary { tracks, last, next, limits }.explain()
         == plain_ending(tracks, last, next, limits)
     }
   }

@@ -95,6 +95,18 @@ pub fn latest_set(
   }
 }
 
+// Returns whether the frames make any set at all.
+pub fn has_set(timelines: [Timeline], tolerance: Span) -> Bool {
+  require timelines.size > 0
+  claim if are_in_order(timelines) {
+    result == any set: FrameSet { is_matched(timelines, set, tolerance) }
+  }
+
+  start = List.filled(timelines.size, -1)
+  end = timelines.map(times => Int(times.size))
+  latest_set(timelines, start, end, tolerance) is not none
+}
+
 // A list of sets for claims to range over. Unlike a list in code, it has no largest size.
 pub spec data AnySets { sets: List<FrameSet> }
 

@@ -31,21 +31,13 @@ pub fn first_too_late(times: Timeline, from: Int, max_gap: Span) -> Int {
   times.partition_point(time => time - times[from] <= max_gap)
 }
 
-// Returns the latest set that can follow `set`, whatever that would cost the later sets.
-pub fn latest_follower(timelines: [Timeline], set: FrameSet, limits: Limits) -> FrameSet? {
-  proved require timelines.size > 0 and are_in_order(timelines)
-  proved require is_matched(timelines, set, limits.tolerance)
-  claim if result is some(next) { can_follow(timelines, set, next, limits) }
-  claim every other: FrameSet {
-    if can_follow(timelines, set, other, limits) { result is not none }
-  }
-
-  before = List.filled_by(timelines.size, s => first_too_late(timelines[s], set[s], limits.max_gap))
-  matching.latest_set(timelines, set, before, limits.tolerance)
-}
-
 // Returns the latest set that can follow `set`, and isn't after `bound`.
-fn next_set(timelines: [Timeline], set: FrameSet, bound: FrameSet, limits: Limits) -> FrameSet? {
+fn latest_follower(
+  timelines: [Timeline],
+  set: FrameSet,
+  bound: FrameSet,
+  limits: Limits,
+) -> FrameSet? {
   proved require timelines.size > 0 and are_in_order(timelines)
   proved require is_matched(timelines, set, limits.tolerance)
   proved require is_matched(timelines, bound, limits.tolerance) and is_before(set, bound)
@@ -109,7 +101,12 @@ pub fn choose_sets(timelines: [Timeline], limits: Limits) -> List<FrameSet> {
       every i in 0..j { is_before(sets[i], sets[j]) }
     }
 
-    next = if sets.last() is some(last) { next_set(timelines, last, bound, limits) } else { none }
+    next = if sets.last() is some(last) {
+      latest_follower(timelines, last, bound, limits)
+    } else {
+      none
+    }
+
     sets.push(next else bound)
   }
 

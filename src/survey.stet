@@ -185,22 +185,20 @@ pub fn of(sensors: List<Sensor>, limits: Limits, anchor: Int? = none) -> Survey 
   }
 
   found = stretches.split(timelines, sets, limits)
-  explained = endings_of(timelines, tracks_of(sensors), sets, found, limits, anchor is not none)
+  explained = endings_of(timelines, tracks_of(sensors), sets, found, limits)
   lacks_nearest = sets.map(
     set => anchor is some(sensor) and not anchors.has_nearest_frames(timelines, set, sensor)
   )
   Survey { sensors, sets, lacks_nearest, stretches: found, endings: explained }
 }
 
-// Returns an ending for each of the stretches in `found`. Only with an anchor can one have ended
-// although a set could follow it.
+// Returns an ending for each of the stretches in `found`.
 fn endings_of(
   timelines: [Timeline],
   tracks: List<Track>,
   sets: [FrameSet],
   found: [Stretch],
   limits: Limits,
-  has_anchor: Bool,
 ) -> List<Ending> {
   proved require tracks.size == timelines.size and tracks.size > 0
   proved require every s, times in timelines { tracks[s].times == times }
@@ -218,16 +216,15 @@ fn endings_of(
   claim every at, stretch in found {
     boundary = boundary_after(tracks, sets, stretch, limits)
     every next: FrameSet {
-      if has_anchor and stretches.can_follow(timelines, boundary.last, next, limits) {
+      if stretches.can_follow(timelines, boundary.last, next, limits) {
         boundary.blames_first_far_apart(result[at])
       }
     }
   }
 
   found.map(stretch => {
-    last = sets[stretch.last]
-    could_go_on = has_anchor and stretches.latest_follower(timelines, last, limits) is not none
-    Boundary { tracks, last, next: sets.get(stretch.last + 1), limits }.explain(could_go_on)
+    next = sets.get(stretch.last + 1)
+    Boundary { tracks, last: sets[stretch.last], next, limits }.explain()
   })
 }
 
