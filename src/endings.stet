@@ -250,7 +250,7 @@ pub spec fn Boundary.blames_first_far_apart(self, ending: Ending) -> Bool {
 }
 
 // A set could have followed the last one in time, which happens only with an anchor.
-pub spec fn Boundary.could_go_on(self) -> Bool {
+spec fn Boundary.could_go_on(self) -> Bool {
   @is_valid() and any set: FrameSet {
     stretches.can_follow(@tracks.map(track => track.times), @last, set, @limits)
   }
@@ -274,7 +274,6 @@ pub fn Boundary.explain(self) -> Ending {
   waits = @waits()
   if @blame_silence(waits) is some(ending) { return ending }
 
-  prove every s: Int { not @falls_silent(s) }
   in_time = @frames_in_time()
   if @blame_far_apart(waits, in_time) is some(ending) { return ending }
   if @blame_loss(waits, in_time) is some(ending) { return ending }
@@ -284,6 +283,11 @@ pub fn Boundary.explain(self) -> Ending {
 // Step 1. Blames the first sensor to fall silent, if any did.
 fn Boundary.blame_silence(self, waits: [Wait]) -> Ending? {
   proved require @has_waits(waits) and waits.sorted((a, b) => a.start < b.start)
+  claim if result is some(ending) {
+    @has_cause(ending) and @blames_first_silence(ending) and @lists_the_silent(ending)
+  } else {
+    every s: Int { not @falls_silent(s) }
+  }
 
   silences = waits.filter(wait => wait.is_silence)
   first = try silences.first()
@@ -295,7 +299,7 @@ fn Boundary.blame_silence(self, waits: [Wait]) -> Ending? {
 // Step 2. If a set could have followed, it blames the first sensor whose frames in the last set and
 // the next are too far apart.
 fn Boundary.blame_far_apart(self, waits: [Wait], in_time: [Timeline]) -> Ending? {
-  proved require @is_valid() and in_time == @frames_in_time()
+  proved require @has_frames_in_time(in_time)
   proved require if @could_go_on() {
     any s in 0..@tracks.size { @is_far_apart(s) }
   }
@@ -310,17 +314,30 @@ fn Boundary.blame_far_apart(self, waits: [Wait], in_time: [Timeline]) -> Ending?
     @has_first_loss(ending.sensor, ending.cause) and ending.also_silent.is_empty()
   }
 
+  proof followers_are_in_time(self, in_time)
   if not matching.has_set(in_time, @limits.tolerance) { return none }
   next = @next else panic("no set can follow the last stretch")
   apart = List.filled_by(@tracks.size, s => @tracks[s].times[next[s]] - @tracks[s].times[@last[s]])
   sensor =
     apart.find_where(span => span > @limits.max_gap) else panic("a stretch ends at a long gap")
-  first = waits.first_where(wait => wait.sensor == sensor and wait.loss is not none)
-  if first is some(wait) { wait.blame() } else { out_of_step(sensor) }
+  Ending { sensor, cause: @first_loss(sensor, waits) else :out_of_step, also_silent: [] }
+}
+
+fn Boundary.first_loss(self, sensor: Int, waits: [Wait]) -> Loss? {
+  proved require 0 <= sensor < @tracks.size
+  proved require @has_waits(waits) and waits.sorted((a, b) => a.start < b.start)
+  claim @has_first_loss(sensor, result else :out_of_step)
+
+  at = try waits.find_where(wait => wait.sensor == sensor and wait.loss is not none)
+  proof steady_before_first_loss(self, waits, at)
+  waits[at].loss
 }
 
 // Step 3. Blames the first sensor to lose a frame, of those whose losses cost the set.
 fn Boundary.blame_loss(self, waits: [Wait], in_time: [Timeline]) -> Ending? {
+  proved require @has_waits(waits) and @has_frames_in_time(in_time)
+  claim if result is some(ending) { @has_cause(ending) and ending.also_silent.is_empty() }
+
   losses = waits.filter(wait => wait.loss is not none)
   lossy = Set.of(losses.map(wait => wait.sensor)).keys()
 
@@ -340,8 +357,23 @@ fn Boundary.blame_odd_one_out(self, waits: [Wait], in_time: [Timeline]) -> Endin
   out_of_step(oddest.sensor)
 }
 
-// Returns each sensor's frames in the allowed gap after its frame in the last set.
+// `in_time` has each sensor's frames that are in the allowed gap after its frame in the last set.
+spec fn Boundary.has_frames_in_time(self, in_time: [Timeline]) -> Bool {
+  @is_valid() and in_time.size == @tracks.size and every s, track in @tracks {
+    from = @last[s]
+    from + in_time[s].size < track.times.size
+      and (every i, time in in_time[s] { time == track.times[from + 1 + i] })
+      and every i, time in track.times {
+        (i <= from + in_time[s].size) == (time - track.times[from] <= @limits.max_gap)
+      }
+  }
+}
+
+// Returns the frames that a set would have to be made of, to follow the last one.
 fn Boundary.frames_in_time(self) -> List<Timeline> {
+  proved require @is_valid()
+  claim @has_frames_in_time(result)
+
   List.filled_by(@tracks.size, s => {
     times = @tracks[s].times
     copy times[@last[s] + 1..stretches.first_too_late(times, @last[s], @limits.max_gap)]

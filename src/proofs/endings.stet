@@ -1,4 +1,4 @@
-// Lemmas about a sensor's usual wait, and the sensors that fell silent after a stretch.
+// Lemmas about a sensor's usual wait, and the silences, losses and sets that can follow a stretch.
 part of endings
 
 proof fn middle_is_median(waits: [Int], sorted: [Int], middle: Int) {
@@ -39,4 +39,51 @@ proof fn first_silence_is_true(
 
   // A silence outlasts the allowed gap, so a sensor has at most one.
   prove every wait in silences[1..] { wait.sensor != first.sensor }
+}
+
+// A sensor's earlier waits come earlier in the list, so none of them has a loss.
+proof fn steady_before_first_loss(boundary: Boundary, waits: [Wait], at: Int) {
+  require 0 <= at < waits.size
+  require boundary.has_waits(waits), waits.sorted((a, b) => a.start < b.start)
+
+  first = waits[at]
+
+  require every i in 0..at { waits[i].sensor != first.sensor or waits[i].loss is none }
+
+  claim boundary.has_wait(first) and boundary.is_steady_until(first.sensor, first.position)
+
+  prove boundary.has_wait(first)
+  prove every wait in waits {
+    if wait.sensor == first.sensor and wait.position < first.position { wait.start < first.start }
+  }
+
+  prove every wait in waits {
+    if wait.sensor == first.sensor and wait.position < first.position { wait.loss is none }
+  }
+}
+
+// The sets that could follow are just those of the frames in time, with their positions shifted.
+proof fn followers_are_in_time(boundary: Boundary, in_time: [Timeline]) {
+  (last, limits) = (boundary.last, boundary.limits)
+  timelines = boundary.tracks.map(track => track.times)
+  has_set = any set: FrameSet { matching.is_matched(in_time, set, limits.tolerance) }
+
+  require boundary.has_frames_in_time(in_time)
+
+  claim matching.are_in_order(in_time)
+  claim boundary.could_go_on() == has_set
+
+  prove every set: FrameSet {
+    if stretches.can_follow(timelines, last, set, limits) { has_set }
+  } by {
+    spec shifted = range_list(0, set.size).map(s => set[s] - last[s] - 1)
+    prove matching.is_matched(in_time, shifted, limits.tolerance)
+  }
+
+  prove every set: FrameSet {
+    if matching.is_matched(in_time, set, limits.tolerance) { boundary.could_go_on() }
+  } by {
+    spec shifted = range_list(0, set.size).map(s => set[s] + last[s] + 1)
+    prove stretches.can_follow(timelines, last, shifted, limits)
+  }
 }
