@@ -428,9 +428,7 @@ fn Boundary.waits(self) -> List<Wait> {
     }
   }
 
-  spec unsorted = waits
   waits.sort_by_int(wait => wait.start)
-  proof permutation_distinct(unsorted, waits, wait => (wait.sensor, wait.position))
   waits
 }
 

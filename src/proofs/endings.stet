@@ -53,9 +53,6 @@ proof fn steady_before_first_loss(boundary: Boundary, waits: [Wait], at: Int) {
   claim boundary.has_wait(first) and boundary.is_steady_until(first.sensor, first.position)
 
   prove boundary.has_wait(first)
-  prove every wait in waits {
-    if wait.sensor == first.sensor and wait.position < first.position { wait.start < first.start }
-  }
 
   prove every wait in waits {
     if wait.sensor == first.sensor and wait.position < first.position { wait.loss is none }
