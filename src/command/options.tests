@@ -87,3 +87,14 @@ test "mistakes in the command line exit with 2, and print no survey" with scenar
       == refusal("--unit is needed (see --help)")
   })
 }
+
+test "every folder passes one check before the next check begins" with scenarios {
+  with_drive(() => {
+    write_files("lidar", "10.json")
+    command = "{usual} --offset cam=-1s"
+    expect run_command("{command} ./cam radar") == refusal(`"radar": no such file or folder`)
+    expect run_command("{command} ./cam")
+      == refusal("cam and ./cam are the same folder (see --help)")
+    expect run_command(command).stderr.contains("lidar has frames with different extensions")
+  })
+}
